@@ -1,0 +1,15 @@
+// Why a call was refused.
+pub type Problem =
+  // The frequencies don't satisfy 0 < low_hz < high_hz < sample_rate_hz / 2.
+  | bad_frequency_range
+  // band_count is less than 1.
+  | bad_band_count
+
+Problem is Shown {
+  fn text(self) -> Text {
+    match self {
+      :bad_frequency_range => "the bands must lie above 0 Hz and below half the sample rate"
+      :bad_band_count => "there must be at least one band"
+    }
+  }
+}
