@@ -4,12 +4,15 @@ pub type Problem =
   | bad_frequency_range
   // band_count is less than 1.
   | bad_band_count
+  // The band with this index is too narrow to filter, or too near 0 Hz or half the sample rate.
+  | unusable_band(Int)
 
 Problem is Shown {
   fn text(self) -> Text {
     match self {
       :bad_frequency_range => "the bands must lie above 0 Hz and below half the sample rate"
       :bad_band_count => "there must be at least one band"
+      :unusable_band(band) => "band {band} is too narrow, or too near 0 Hz or half the sample rate"
     }
   }
 }

@@ -4,6 +4,7 @@ pub module
 
 import ./problem
 import ./stages/bands
+import ./stages/filter { Filter }
 
 pub type Problem = problem.Problem
 pub type Spacing = bands.Spacing
@@ -12,9 +13,23 @@ pub type Band = bands.Band
 
 // Returns a layout's bands, from the lowest to the highest.
 export fn list_bands(layout: Layout) -> List<Band> fails Problem {
-  layout.check()
-  List.filled_by(layout.band_count, index => layout.band(index))
+  List.filled_by(design_filters(layout).size, index => layout.band(index))
 }
 
 // Describes a problem in English.
 export fn explain(refusal: Problem) -> Text { "{refusal}" }
+
+fn design_filters(layout: Layout) -> List<Filter> fails Problem {
+  claim if succeeds { result.size == layout.band_count >= 1 }
+
+  layout.check()
+
+  // The list grows as it goes, so that an absurd band_count is refused before it uses any memory.
+  var filters = List<Filter>()
+  for index in 0..layout.band_count {
+    band = layout.band(index)
+    filters.push(Filter.design(band, layout.sample_rate_hz) else fail :unusable_band(index))
+  }
+
+  filters
+}

@@ -36,7 +36,7 @@ static void test_a_problem_is_explained(void) {
   CHECK(bands.kind == vocoder_BandListOrProblem_failed);
 
   const char *expected = "there must be at least one band";
-  vocoder_Text text = vocoder_explain(bands.failed);
+  vocoder_Text text = vocoder_explain(&bands.failed);
   CHECK(text.size == strlen(expected) && memcmp(text.data, expected, text.size) == 0);
   vocoder_drop_Text(&text);
 }
