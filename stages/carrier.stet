@@ -1,0 +1,46 @@
+// Makes the steady sound that a band's envelope shapes.
+
+import math { tau }
+import random
+import ./filter { Filter }
+
+pub type Carrier =
+  // Noise that fills the band.
+  | noise
+  // A sine at the band's center, whose starting phase comes from the seed.
+  | tone
+
+// Returns noise in the filter's band, with an RMS level of 1.
+pub fn noise(filter: Filter, size: Size, edit rng: random.Rng) -> List<F64> {
+  claim result.size == size
+
+  // The extra noise at each end is cut off again, so that what's left doesn't fade in or out.
+  white = List.filled_by(size + 2 * filter.ring, _ => rng.float() - 0.5)
+  var samples = filter.apply(white)
+  samples.remove_range(0, filter.ring)
+  samples.truncate(size)
+
+  level = (math.dot(samples, samples) / F64(size)).sqrt()
+  for edit sample in samples { sample /= level }
+  samples
+}
+
+// Returns a sine with an RMS level of 1.
+pub fn tone(cycles_per_sample: F64, size: Size, edit rng: random.Rng) -> List<F64> {
+  claim result.size == size
+
+  // Tones that all began in phase would add up to peaks, and clip sooner.
+  phase = tau * rng.float()
+  peak = F64(2).sqrt()
+
+  // Turning a point around a circle is several times faster than calling sin for each sample.
+  (turn_x, turn_y) = ((tau * cycles_per_sample).cos(), (tau * cycles_per_sample).sin())
+  var x = peak * phase.cos(), y = peak * phase.sin()
+  var samples = List.filled(size, 0.0)
+  for edit sample in samples {
+    sample = y
+    (x, y) = (x * turn_x - y * turn_y, x * turn_y + y * turn_x)
+  }
+
+  samples
+}

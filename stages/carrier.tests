@@ -1,0 +1,35 @@
+import ./bands { Band }
+
+fn filter_for(low_hz: F64, high_hz: F64) -> Filter {
+  band = Band { low_hz, center_hz: (low_hz + high_hz) / 2.0, high_hz }
+  Filter.design(band, 8000.0) else panic("the test's band is wide enough")
+}
+
+fn power(samples: [F64]) -> F64 { samples.map(x => x * x).sum() / F64(samples.size) }
+
+test "noise has a level of 1, and stays in its band" {
+  var rng = random.new(each(0, 1, 2))
+  samples = noise(filter_for(1000.0, 1400.0), 4000, edit rng)
+  expect power(samples).is_near(1.0, 1e-12)
+  expect power(filter_for(800.0, 1700.0).apply(samples)) > 0.99
+}
+
+test "noise is as strong at its ends as anywhere else" {
+  var rng = random.new(1), firsts = List<F64>(), lasts = List<F64>()
+  for _ in 0..400 {
+    samples = noise(filter_for(1000.0, 1400.0), 200, edit rng)
+    firsts.push(samples[0])
+    lasts.push(samples[199])
+  }
+
+  expect 0.8 < power(firsts) < 1.2 and 0.8 < power(lasts) < 1.2
+}
+
+test "a tone doesn't drift from the true sine" {
+  var rng = random.new(each(0, 1)), same_rng = copy rng
+  phase = tau * same_rng.float()
+  samples = tone(0.0123, 1_000_000, edit rng)
+  for at in [0, 1, 2, 500_000, 999_999] {
+    expect (samples[at] - F64(2).sqrt() * (phase + tau * 0.0123 * F64(at)).sin()).abs() < 1e-9
+  }
+}
