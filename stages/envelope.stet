@@ -44,3 +44,42 @@ fn level_around(signal: [F64], twice_middle: Int, reach: FrameSize) -> F64 {
 
   (power / total_weight).sqrt()
 }
+
+// Adds a carrier to the mix, at the level that's given for each frame.
+//
+// The gain runs in straight lines from the middle of a frame to its edges, where it's the geometric
+// mean of the two frames' levels. That's zero next to a silent frame, so a channel fades in and out
+// inside the frames that it plays in, with no click and nothing left over for the silent one.
+pub fn add_shaped(edit mix: [F64], carrier: [F64], levels: [F64], framing: Framing) {
+  require mix.size == framing.sample_count, carrier.size == mix.size
+  require levels.size == framing.count()
+
+  claim every at, sample in mix {
+    if levels[at / framing.frame_size] == 0.0 { identical(sample, (old mix)[at]) }
+  }
+
+  for frame, level in levels {
+    invariant every at, sample in mix {
+      if levels[at / framing.frame_size] == 0.0 { identical(sample, (old mix)[at]) }
+    }
+
+    if level == 0.0 { continue }
+
+    // There's silence before the first frame and after the last.
+    opening = (level * (levels.get(frame - 1) else 0.0)).sqrt()
+    closing = (level * (levels.get(frame + 1) else 0.0)).sqrt()
+    (start, end) = framing.bounds(frame)
+    add_frame(edit mix[start..end], carrier[start..end], opening, level, closing)
+  }
+}
+
+fn add_frame(edit mix: [F64], carrier: [F64], opening: F64, middle: F64, closing: F64) {
+  require carrier.size == mix.size
+
+  for at, source in carrier {
+    // This runs from -1 at the frame's opening edge to 1 at its closing edge.
+    position = F64(2 * at + 1 - mix.size) / F64(mix.size)
+    edge = if position < 0.0 { opening } else { closing }
+    mix[at] += source * (middle + (edge - middle) * position.abs())
+  }
+}

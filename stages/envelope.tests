@@ -29,3 +29,25 @@ test "a low tone's level hardly ripples" {
   tone = List.filled_by(1600, i => (tau * 100.0 * F64(i) / 16_000.0).sin())
   expect levels_of(tone, 128)[1..12].all(level => (level - 0.7071).abs() < 0.02)
 }
+
+fn gains(levels: [F64], sample_count: Size, frame_size: FrameSize) -> List<F64> {
+  var mix = List.filled(sample_count, 0.0)
+  add_shaped(edit mix, List.filled(sample_count, 1.0), levels, Framing { sample_count, frame_size })
+  mix
+}
+
+test "a channel fades in and out inside its own frames" {
+  expect gains([0.0, 4.0, 0.0], 12, 4)
+    == [0.0, 0.0, 0.0, 0.0, 1.0, 3.0, 3.0, 1.0, 0.0, 0.0, 0.0, 0.0]
+}
+
+test "neighboring frames meet at their geometric mean, and the ends fade to silence" {
+  expect gains([4.0, 16.0], 8, 4) == [1.0, 3.0, 5.0, 7.0, 10.0, 14.0, 12.0, 4.0]
+  expect gains([4.0, 4.0], 6, 4) == [1.0, 3.0, 4.0, 4.0, 4.0, 2.0]
+}
+
+test "a shaped carrier adds to what's in the mix" {
+  var mix = [1.0, 1.0]
+  add_shaped(edit mix, [2.0, -1.0], [0.5, 0.25], Framing { sample_count: 2, frame_size: 1 })
+  expect mix == [2.0, 0.75]
+}
