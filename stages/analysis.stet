@@ -1,0 +1,58 @@
+// Works out what each channel does in each frame of a recording.
+
+import ./envelope { Framing }
+import ./filter { Filter }
+import ./selection { Channel }
+
+// What decides a frame's channels, apart from their envelopes.
+pub data Rules { keep: Size, disabled: List<Int> }
+
+// Returns one frame after another, each with a channel for every filter.
+pub fn analyze(
+  recording: [F32],
+  filters: [Filter],
+  framing: Framing,
+  rules: Rules,
+) -> List<Channel> {
+  require recording.size == framing.sample_count
+
+  claim follows_rules(result, framing.count(), filters.size, rules)
+
+  // Bands are filtered one at a time, so that only their envelopes have to be held together.
+  envelopes = filters.map(
+    filter => envelope.measure(filter.apply(recording.map(sample => F64(sample))), framing)
+  )
+
+  var activity = List<Channel>()
+  for frame in 0..framing.count() {
+    invariant follows_rules(activity, frame, filters.size, rules)
+
+    activity.append(decide_frame(envelopes.map(levels => levels[frame]), rules))
+  }
+
+  activity
+}
+
+fn decide_frame(envelopes: [F64], rules: Rules) -> List<Channel> {
+  claim result.size == envelopes.size and frame_follows_rules(result, rules)
+
+  var frame = List.filled_by(envelopes.size, band => Channel {
+    envelope: envelopes[band],
+    is_enabled: not rules.disabled.has(band),
+    is_kept: false,
+  })
+
+  selection.keep_strongest(edit frame, rules.keep)
+  frame
+}
+
+pub spec fn follows_rules(activity: [Channel], frames: Int, bands: Int, rules: Rules) -> Bool {
+  activity.size == frames * bands and every frame in 0..frames {
+    frame_follows_rules(activity[frame * bands..(frame + 1) * bands], rules)
+  }
+}
+
+pub spec fn frame_follows_rules(frame: [Channel], rules: Rules) -> Bool {
+  selection.keeps_strongest(frame, rules.keep)
+    and every band, channel in frame { channel.is_enabled == not rules.disabled.has(band) }
+}
