@@ -6,6 +6,18 @@ pub type Problem =
   | bad_band_count
   // The band with this index is too narrow to filter, or too near 0 Hz or half the sample rate.
   | unusable_band(Int)
+  // frame_size is less than 1.
+  | bad_frame_size
+  // keep is negative.
+  | bad_keep
+  // This index is listed as disabled, but no band has it.
+  | no_such_band(Int)
+  // The stimulus buffer isn't the size of the recording.
+  | wrong_stimulus_size
+  // The activity buffer doesn't have one channel for each band of each frame.
+  | wrong_activity_size
+  // The recording's sample at this index is infinite or NaN.
+  | bad_sample(Int)
   // The recording has sound and the stimulus has none, as when no channel is kept or enabled.
   | silent_stimulus
   // At the recording's level the stimulus would have this peak, which is over 1. Dividing the
@@ -18,6 +30,12 @@ Problem is Shown {
       :bad_frequency_range => "the bands must lie above 0 Hz and below half the sample rate"
       :bad_band_count => "there must be at least one band"
       :unusable_band(band) => "band {band} is too narrow, or too near 0 Hz or half the sample rate"
+      :bad_frame_size => "a frame must have at least one sample"
+      :bad_keep => "the number of channels to keep can't be negative"
+      :no_such_band(band) => "there's no band {band} to disable"
+      :wrong_stimulus_size => "the stimulus buffer must be the size of the recording"
+      :wrong_activity_size => "the activity buffer must have a channel for each band of each frame"
+      :bad_sample(at) => "sample {at} of the recording isn't a finite number"
       :silent_stimulus => "the kept channels are silent, so they can't match the recording's level"
       :would_clip(peak) => "matching the level would clip, at {peak.to_fixed(3)} of full scale"
     }

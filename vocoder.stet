@@ -2,14 +2,85 @@
 
 pub module
 
+import random
 import ./problem
+import ./stages/analysis { Rules }
 import ./stages/bands
+import ./stages/carrier
+import ./stages/envelope { FrameSize, Framing }
 import ./stages/filter { Filter }
+import ./stages/level
+import ./stages/selection
 
 pub type Problem = problem.Problem
 pub type Spacing = bands.Spacing
 pub type Layout = bands.Layout
 pub type Band = bands.Band
+pub type Carrier = carrier.Carrier
+pub type Channel = selection.Channel
+pub type Report = level.Report
+
+// One listening condition. Its numbers have no ranges in their types, because a C caller that broke
+// one would be aborted, and not given a Problem.
+pub data Settings {
+  layout: Layout,
+  // The number of samples in a frame. Longer frames give slower envelopes.
+  frame_size: Int,
+  // The most channels that a frame may keep.
+  keep: Int,
+  // The indexes of the bands that are never kept or played, where 0 is the lowest.
+  disabled: List<Int> = [],
+  carrier: Carrier = :noise,
+  seed: u64,
+}
+
+// Rebuilds a mono recording from its bands' envelopes. Full scale is -1 to 1.
+//
+// `stimulus` has to be the size of the recording, and `activity` has to have room for exactly
+// frame_count * band_count channels. Band b of frame f is written at f * band_count + b. No two of
+// the buffers may overlap. If the call is refused, it writes nothing.
+export fn vocode(
+  recording: [F32],
+  settings: Settings,
+  edit stimulus: [F32],
+  edit activity: [Channel],
+) -> Report fails Problem uses nothing {
+  claim if fails {
+    identical(stimulus, old stimulus) and identical(activity, old activity)
+  }
+
+  claim if succeeds {
+    every sample in stimulus { -1.0 <= sample <= 1.0 }
+  }
+
+  claim if succeeds {
+    analysis.follows_rules(
+      activity,
+      recording.size.ceil_div(settings.frame_size),
+      settings.layout.band_count,
+      Rules { keep: settings.keep, disabled: settings.disabled },
+    )
+  }
+
+  filters = design_filters(settings.layout)
+  framing = framing_for(recording.size, settings.frame_size)
+  rules = settings.rules()
+  if stimulus.size != recording.size { fail :wrong_stimulus_size }
+  if framing.count().checked_mul(filters.size) != activity.size { fail :wrong_activity_size }
+  if recording.find_where(sample => not sample.is_finite()) is some(at) { fail :bad_sample(at) }
+
+  channels = analysis.analyze(recording, filters, framing, rules)
+  matched = level.match_to(recording, synthesize(channels, filters, framing, settings))
+
+  stimulus.copy_from(matched.samples)
+  activity.copy_from(channels)
+  matched.report
+}
+
+// Returns how many frames a recording has. The last one may be shorter than the rest.
+export fn frame_count(sample_count: Size, frame_size: Int) -> Int fails Problem {
+  framing_for(sample_count, frame_size).count()
+}
 
 // Returns a layout's bands, from the lowest to the highest.
 export fn list_bands(layout: Layout) -> List<Band> fails Problem {
@@ -32,4 +103,42 @@ fn design_filters(layout: Layout) -> List<Filter> fails Problem {
   }
 
   filters
+}
+
+fn framing_for(sample_count: Size, frame_size: Int) -> Framing fails Problem {
+  Framing { sample_count, frame_size: FrameSize.of(frame_size) else fail :bad_frame_size }
+}
+
+fn Settings.rules(self) -> Rules fails Problem {
+  if @keep < 0 { fail :bad_keep }
+  for band in @disabled {
+    if not 0 <= band < @layout.band_count { fail :no_such_band(band) }
+  }
+
+  Rules { keep: @keep, disabled: @disabled }
+}
+
+// Adds up each band's carrier, shaped by its channel's drive.
+fn synthesize(
+  activity: [Channel],
+  filters: [Filter],
+  framing: Framing,
+  settings: Settings,
+) -> List<F64> {
+  size = framing.sample_count
+  layout = settings.layout
+  var mix = List.filled(size, 0.0)
+  for band, band_filter in filters {
+    // Each band has a generator of its own, so its carrier is the same whatever the others do.
+    var rng = random.stream(settings.seed, band)
+    source = match settings.carrier {
+      :noise => carrier.noise(band_filter, size, edit rng)
+      :tone => carrier.tone(layout.band(band).center_hz / layout.sample_rate_hz, size, edit rng)
+    }
+
+    drives = List.filled_by(framing.count(), frame => activity[frame * filters.size + band].drive)
+    envelope.add_shaped(edit mix, source, drives, framing)
+  }
+
+  mix
 }

@@ -1,3 +1,5 @@
+import math { tau }
+
 const octaves = Layout {
   sample_rate_hz: 8000.0,
   low_hz: 200.0,
@@ -10,4 +12,145 @@ test "a band that can't be filtered is named" {
   expect list_bands(octaves).size == 4
   expect list_bands(Layout { ..octaves, high_hz: 3999.99999 }) fails :unusable_band(3)
   expect list_bands(Layout { ..octaves, band_count: Int.max_value() }) fails :unusable_band(0)
+}
+
+const keep_two = Settings { layout: octaves, frame_size: 80, keep: 2, seed: 1 }
+const stale_channel = Channel { envelope: 9.0, is_enabled: false, is_kept: true, drive: 9.0 }
+
+data Run { stimulus: List<F32>, activity: List<Channel>, report: Report }
+
+fn run(recording: [F32], settings: Settings) -> Run {
+  channel_count = frame_count(recording.size, settings.frame_size) * settings.layout.band_count
+  var stimulus = List.filled(recording.size, F32(9))
+  var activity = List.filled(channel_count, stale_channel)
+  report = vocode(recording, settings, edit stimulus, edit activity)
+  Run { stimulus, activity, report }
+}
+
+// Returns why a call on ten frames of four bands was refused, having checked that it wrote nothing.
+fn refusal(
+  recording: [F32],
+  settings: Settings,
+  samples: Size = 800,
+  channels: Size = 40,
+) -> Problem {
+  var stimulus = List.filled(samples, F32(9)), activity = List.filled(channels, stale_channel)
+  _ = vocode(recording, settings, edit stimulus, edit activity) catch reason {
+    expect stimulus.all(sample => sample == 9.0)
+      and activity.all(channel => channel == stale_channel)
+    return reason
+  }
+
+  panic("it wasn't refused")
+}
+
+// A tone that rises through all four octaves in ten frames.
+fn sweep(amplitude: F64) -> List<F32> {
+  List.filled_by(800, at => F32(amplitude * (45.0 * (F64(at) / 289.0).exp()).sin()))
+}
+
+fn rms(samples: [F32]) -> F64 {
+  (samples.map(sample => F64(sample) * F64(sample)).sum() / F64(samples.size)).sqrt()
+}
+
+// The amplitude of one frequency, through a Hann window.
+fn amplitude_at(samples: [F32], hz: F64) -> F64 {
+  var re = 0.0, im = 0.0
+  for at, sample in samples {
+    windowed = F64(sample) * (1.0 - (tau * F64(at) / F64(samples.size)).cos())
+    re += windowed * (tau * hz * F64(at) / 8000.0).cos()
+    im += windowed * (tau * hz * F64(at) / 8000.0).sin()
+  }
+
+  2.0 * re.hypot(im) / F64(samples.size)
+}
+
+const centers = [282.84, 565.69, 1131.37, 2262.74]
+
+// A steady tone in each octave, off its center, with the amplitudes 0.04, 0.08, 0.02 and 0.06.
+fn chord() -> List<F32> {
+  tones = [(270.0, 0.04), (600.0, 0.08), (1200.0, 0.02), (2100.0, 0.06)]
+  List.filled_by(
+    1600,
+    at => F32(
+      tones.map(((hz, amplitude)) => amplitude * (tau * hz * F64(at) / 8000.0).sin()).sum()
+    ),
+  )
+}
+
+test "tones come out at the centers of the kept bands only, in their original proportions" {
+  (disabled, kept) = each((List<Int>(), [0.0, 0.08, 0.0, 0.06]), ([1], [0.04, 0.0, 0.0, 0.06]))
+  made = run(chord(), Settings { ..keep_two, carrier: :tone, disabled })
+  for band, hz in centers {
+    expect (amplitude_at(made.stimulus, hz) - kept[band] * made.report.gain).abs() < 1e-4
+  }
+}
+
+// The power between two frequencies, from every 5 Hz bin of 1,600 samples.
+fn power_between(samples: [F32], low_hz: Int, high_hz: Int) -> F64 {
+  var power = 0.0
+  for hz in low_hz..high_hz by 5 { power += amplitude_at(samples, F64(hz)).powi(2) }
+  power
+}
+
+test "noise fills the kept band, and stays there" {
+  stimulus = run(chord(), Settings { ..keep_two, keep: 1 }).stimulus
+  total = power_between(stimulus, 0, 4000)
+  for low_hz in 400..800 by 100 {
+    expect power_between(stimulus, low_hz, low_hz + 100) > 0.1 * total
+  }
+
+  expect power_between(stimulus, 300, 1000) > 0.999 * total
+}
+
+test "a pause stays a pause" {
+  recording = sweep(0.1) + List.filled(2400, F32(0)) + sweep(0.1)
+  made = run(recording, Settings { ..keep_two, carrier: each(Carrier.all) })
+  expect rms(made.stimulus[1600..2400]) < 1e-6
+}
+
+test "the stimulus has the recording's level, however many channels are kept" {
+  settings = Settings { ..keep_two, keep: each(1, 3, Int.max_value()), carrier: each(Carrier.all) }
+  made = run(sweep(0.1), settings)
+  expect (rms(made.stimulus) / rms(sweep(0.1)) - 1.0).abs() < 1e-7
+  expect made.report.level.is_near(rms(sweep(0.1)), 1e-12)
+}
+
+test "a seed repeats its stimulus, and another seed changes the sound but not the activity" {
+  settings = Settings { ..keep_two, carrier: each(Carrier.all) }
+  first = run(sweep(0.1), settings)
+  other = run(sweep(0.1), Settings { ..settings, seed: each(0, 2, (1 << 32) + 1) })
+  expect run(sweep(0.1), settings) == first
+  expect other.stimulus != first.stimulus and other.activity == first.activity
+}
+
+test "a stimulus that would clip is refused, and its peak says how far to turn the recording down" {
+  :would_clip(peak) = refusal(sweep(0.9), keep_two) else panic("it's refused for clipping")
+  expect run(sweep(0.9 / peak * 0.999), keep_two).report.peak.is_near(0.999, 1e-6)
+  expect refusal(sweep(0.9 / peak * 1.001), keep_two) is :would_clip(_)
+}
+
+test "a stimulus with no channels can't be matched" {
+  expect refusal(sweep(0.1), Settings { ..keep_two, keep: 0 }) == :silent_stimulus
+  expect refusal(sweep(0.1), Settings { ..keep_two, disabled: [3, 2, 1, 0] }) == :silent_stimulus
+}
+
+test "a silent or empty recording gives a silent or empty stimulus" {
+  silence = List.filled(each(0, 1, 100), F32(0))
+  expect run(silence, keep_two).stimulus == silence
+}
+
+test "bad settings, buffers and samples are refused" {
+  var recording = sweep(0.1)
+  expect refusal(recording, Settings { ..keep_two, frame_size: 0 }) == :bad_frame_size
+  expect refusal(recording, Settings { ..keep_two, keep: -1 }) == :bad_keep
+  expect refusal(recording, Settings { ..keep_two, disabled: [0, 4] }) == :no_such_band(4)
+  expect refusal(recording, Settings { ..keep_two, disabled: [-1] }) == :no_such_band(-1)
+  for off in [-1, 1] {
+    expect refusal(recording, keep_two, samples: 800 + off) == :wrong_stimulus_size
+    expect refusal(recording, keep_two, channels: 40 + off) == :wrong_activity_size
+  }
+
+  recording[7] = each(F32.nan(), F32.infinity())
+  expect refusal(recording, keep_two) == :bad_sample(7)
 }

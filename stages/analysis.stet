@@ -5,7 +5,7 @@ import ./filter { Filter }
 import ./selection { Channel }
 
 // What decides a frame's channels, apart from their envelopes.
-pub data Rules { keep: Size, disabled: List<Int> }
+pub data Rules { keep: Int, disabled: List<Int> }
 
 // Returns one frame after another, each with a channel for every filter.
 pub fn analyze(
@@ -43,6 +43,10 @@ fn decide_frame(envelopes: [F64], rules: Rules) -> List<Channel> {
   })
 
   selection.keep_strongest(edit frame, rules.keep)
+  for edit channel in frame {
+    channel.drive = if channel.is_kept { channel.envelope } else { 0.0 }
+  }
+
   frame
 }
 
@@ -53,6 +57,8 @@ pub spec fn follows_rules(activity: [Channel], frames: Int, bands: Int, rules: R
 }
 
 pub spec fn frame_follows_rules(frame: [Channel], rules: Rules) -> Bool {
-  selection.keeps_strongest(frame, rules.keep)
-    and every band, channel in frame { channel.is_enabled == not rules.disabled.has(band) }
+  selection.keeps_strongest(frame, rules.keep) and every band, channel in frame {
+    channel.is_enabled == not rules.disabled.has(band)
+      and identical(channel.drive, if channel.is_kept { channel.envelope } else { 0.0 })
+  }
 }

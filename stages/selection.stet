@@ -6,6 +6,8 @@ pub data Channel {
   envelope: F64,
   is_enabled: Bool,
   is_kept: Bool,
+  // The level that the band's carrier is played at, before the report's gain.
+  drive: F64 = 0.0,
 }
 
 // The rule for one frame, whose channels run from the lowest band to the highest.
@@ -31,7 +33,8 @@ pub spec fn beats(frame: [Channel], band: Int, other: Int) -> Bool {
 }
 
 // Marks the strongest enabled channels as kept.
-pub fn keep_strongest(edit frame: [Channel], keep: Size) {
+pub fn keep_strongest(edit frame: [Channel], keep: Int) {
+  require keep >= 0
   require frame.all(channel => not channel.is_kept and not channel.envelope.is_nan())
 
   claim keeps_strongest(frame, keep)
