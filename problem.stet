@@ -12,6 +12,8 @@ pub type Problem =
   | bad_keep
   // This index is listed as disabled, but no band has it.
   | no_such_band(Int)
+  // smear_db_per_band is negative or NaN.
+  | bad_smear
   // The stimulus buffer isn't the size of the recording.
   | wrong_stimulus_size
   // The activity buffer doesn't have one channel for each band of each frame.
@@ -33,6 +35,7 @@ Problem is Shown {
       :bad_frame_size => "a frame must have at least one sample"
       :bad_keep => "the number of channels to keep can't be negative"
       :no_such_band(band) => "there's no band {band} to disable"
+      :bad_smear => "smearing must fall by 0 or more decibels a band"
       :wrong_stimulus_size => "the stimulus buffer must be the size of the recording"
       :wrong_activity_size => "the activity buffer must have a channel for each band of each frame"
       :bad_sample(at) => "sample {at} of the recording isn't a finite number"

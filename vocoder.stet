@@ -30,6 +30,9 @@ pub data Settings {
   keep: Int,
   // The indexes of the bands that are never kept or played, where 0 is the lowest.
   disabled: List<Int> = [],
+  // If this is given, each kept channel also drives the other enabled bands, this many decibels
+  // lower for each band of distance. So a smaller number gives more overlap.
+  smear_db_per_band: F64? = none,
   carrier: Carrier = :noise,
   seed: u64,
 }
@@ -58,7 +61,11 @@ export fn vocode(
       activity,
       recording.size.ceil_div(settings.frame_size),
       settings.layout.band_count,
-      Rules { keep: settings.keep, disabled: settings.disabled },
+      Rules {
+        keep: settings.keep,
+        disabled: settings.disabled,
+        smear_db_per_band: settings.smear_db_per_band,
+      },
     )
   }
 
@@ -115,7 +122,8 @@ fn Settings.rules(self) -> Rules fails Problem {
     if not 0 <= band < @layout.band_count { fail :no_such_band(band) }
   }
 
-  Rules { keep: @keep, disabled: @disabled }
+  if @smear_db_per_band is some(slope) and (slope.is_nan() or slope < 0.0) { fail :bad_smear }
+  Rules { keep: @keep, disabled: @disabled, smear_db_per_band: @smear_db_per_band }
 }
 
 // Adds up each band's carrier, shaped by its channel's drive.

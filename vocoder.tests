@@ -86,6 +86,16 @@ test "tones come out at the centers of the kept bands only, in their original pr
   }
 }
 
+test "smearing reaches dropped bands and passes over a disabled one, without changing the choice" {
+  plain = Settings { ..keep_two, keep: 1, disabled: [2], carrier: :tone }
+  made = run(chord(), Settings { ..plain, smear_db_per_band: 20.0 })
+  for band, amplitude in [0.008, 0.08, 0.0, 0.0008] {
+    expect (amplitude_at(made.stimulus, centers[band]) - amplitude * made.report.gain).abs() < 1e-4
+  }
+
+  expect made.activity.map(c => c.is_kept) == run(chord(), plain).activity.map(c => c.is_kept)
+}
+
 // The power between two frequencies, from every 5 Hz bin of 1,600 samples.
 fn power_between(samples: [F32], low_hz: Int, high_hz: Int) -> F64 {
   var power = 0.0
@@ -146,6 +156,10 @@ test "bad settings, buffers and samples are refused" {
   expect refusal(recording, Settings { ..keep_two, keep: -1 }) == :bad_keep
   expect refusal(recording, Settings { ..keep_two, disabled: [0, 4] }) == :no_such_band(4)
   expect refusal(recording, Settings { ..keep_two, disabled: [-1] }) == :no_such_band(-1)
+  for slope in [-0.1, F64.nan()] {
+    expect refusal(recording, Settings { ..keep_two, smear_db_per_band: slope }) == :bad_smear
+  }
+
   for off in [-1, 1] {
     expect refusal(recording, keep_two, samples: 800 + off) == :wrong_stimulus_size
     expect refusal(recording, keep_two, channels: 40 + off) == :wrong_activity_size

@@ -3,9 +3,10 @@
 import ./envelope { Framing }
 import ./filter { Filter }
 import ./selection { Channel }
+import ./smear
 
 // What decides a frame's channels, apart from their envelopes.
-pub data Rules { keep: Int, disabled: List<Int> }
+pub data Rules { keep: Int, disabled: List<Int>, smear_db_per_band: F64? = none }
 
 // Returns one frame after another, each with a channel for every filter.
 pub fn analyze(
@@ -43,8 +44,10 @@ fn decide_frame(envelopes: [F64], rules: Rules) -> List<Channel> {
   })
 
   selection.keep_strongest(edit frame, rules.keep)
-  for edit channel in frame {
-    channel.drive = if channel.is_kept { channel.envelope } else { 0.0 }
+  var drives = frame.map(channel => if channel.is_kept { channel.envelope } else { 0.0 })
+  if rules.smear_db_per_band is some(slope) { drives = smear.spread(drives, slope) }
+  for band, edit channel in frame {
+    channel.drive = if channel.is_enabled { drives[band] } else { 0.0 }
   }
 
   frame
@@ -58,7 +61,14 @@ pub spec fn follows_rules(activity: [Channel], frames: Int, bands: Int, rules: R
 
 pub spec fn frame_follows_rules(frame: [Channel], rules: Rules) -> Bool {
   selection.keeps_strongest(frame, rules.keep) and every band, channel in frame {
-    channel.is_enabled == not rules.disabled.has(band)
-      and identical(channel.drive, if channel.is_kept { channel.envelope } else { 0.0 })
+    channel.is_enabled == not rules.disabled.has(band) and has_allowed_drive(channel, rules)
   }
+}
+
+// A disabled channel is silent. Without smearing, the kept channels play their envelopes and no
+// others play at all.
+pub spec fn has_allowed_drive(channel: Channel, rules: Rules) -> Bool {
+  if not channel.is_enabled { return channel.drive == 0.0 }
+  if rules.smear_db_per_band is not none { return true }
+  identical(channel.drive, if channel.is_kept { channel.envelope } else { 0.0 })
 }
