@@ -168,3 +168,120 @@ test "bad settings, buffers and samples are refused" {
   recording[7] = each(F32.nan(), F32.infinity())
   expect refusal(recording, keep_two) == :bad_sample(7)
 }
+
+// Returns zeros if the samples are a sine of this frequency whose level changes in a straight line.
+fn without_tone(samples: [F32], hz: F64) -> List<F64> {
+  twice_cosine = 2.0 * (tau * hz / 8000.0).cos()
+  var rest = samples.map(sample => F64(sample))
+  for _ in 0..2 {
+    rest =
+      List.filled_by(rest.size - 2, at => rest[at] - twice_cosine * rest[at + 1] + rest[at + 2])
+  }
+
+  rest
+}
+
+test "nothing of a dropped channel is heard in its frame, even as the choice changes" {
+  made = run(sweep(0.1), Settings { ..keep_two, keep: 1, carrier: :tone })
+  kept =
+    made.activity.chunks(4).map(frame => frame.find_where(c => c.is_kept) else panic("keep is 1"))
+  expect Set.of(kept).size == 4
+
+  for half, samples in made.stimulus.chunks(40).list() {
+    center_hz = list_bands(octaves)[kept[half / 2]].center_hz
+    expect without_tone(samples, center_hz).all(rest => rest.abs() < 1e-6)
+  }
+}
+
+test "the noises of a one-sample stimulus don't cancel" {
+  layout = Layout { ..octaves, spacing: :greenwood }
+  settings = Settings { layout, frame_size: 1, keep: 1, smear_db_per_band: 0.0, seed: 1 }
+  expect run([0.25], settings).stimulus[0].abs() == 0.25
+}
+
+type BandCount = Int where 1 <= it <= 5
+type Sample = F32 where it.is_finite()
+
+data Condition {
+  band_count: BandCount,
+  spacing: Spacing,
+  frame_size: FrameSize,
+  keep: u8,
+  disabled: List<u8>,
+  smear_db_per_band: u8?,
+  carrier: Carrier,
+  seed: u64,
+}
+
+fn Condition.settings(self) -> Settings {
+  Settings {
+    layout: Layout { ..octaves, band_count: @band_count, spacing: @spacing },
+    frame_size: @frame_size,
+    keep: @keep,
+    disabled: @disabled.map(band => Int(band) % @band_count),
+    smear_db_per_band: @smear_db_per_band.map(slope => F64(slope)),
+    carrier: @carrier,
+    seed: @seed,
+  }
+}
+
+test "a quiet recording is matched whenever a channel can play" (
+  steps: List<i8>,
+  condition: Condition,
+) {
+  // Its RMS level is so low that no waveform of this length could clip.
+  recording = steps.map(step => F32(step) / 256.0 / F32(steps.size))
+  settings = condition.settings()
+  can_play = settings.keep > 0 and Set.of(settings.disabled).size < condition.band_count
+  if can_play or steps.all(step => step == 0) {
+    stimulus = run(recording, settings).stimulus
+    if not steps.is_empty() {
+      expect (rms(stimulus) - rms(recording)).abs() <= 1e-7 * rms(recording)
+    }
+  } else {
+    expect run(recording, settings) fails :silent_stimulus
+  }
+}
+
+test "any finite recording is matched, or refused for a true reason" (
+  recording: List<Sample>,
+  condition: Condition,
+) {
+  settings = condition.settings()
+  made = run(recording.map(sample => F32(sample)), settings) catch reason {
+    match reason {
+      :would_clip(peak) => expect peak > 1.0 and peak.is_finite()
+      :silent_stimulus =>
+        expect settings.keep == 0 or Set.of(settings.disabled).size == condition.band_count
+      else => panic("it was refused because {reason}")
+    }
+
+    return
+  }
+
+  // The second term is the step between the smallest F32s.
+  level = made.report.level
+  if not recording.is_empty() {
+    expect (rms(made.stimulus) - level).abs() <= 1e-7 * level + 1.5e-45
+  }
+}
+
+test "any layout is refused, or has bands in order" (
+  rate: F64,
+  low: F64,
+  high: F64,
+  count: i8,
+  spacing: Spacing,
+) {
+  layout = Layout { sample_rate_hz: rate, low_hz: low, high_hz: high, band_count: count, spacing }
+  listed = list_bands(layout) catch _ { return }
+  expect listed.size == count and listed.all(band => band.low_hz < band.center_hz < band.high_hz)
+}
+
+test "the most extreme bands that are allowed still make a stimulus" {
+  set_time_limit(120s)
+  (low_hz, high_hz) = each((0.02, 3999.98), (1000.0, 1000.03))
+  layout = Layout { ..octaves, low_hz, high_hz, band_count: 1 }
+  made = run(sweep(0.1), Settings { ..keep_two, layout, carrier: :tone })
+  expect (rms(made.stimulus) / rms(sweep(0.1)) - 1.0).abs() < 1e-7
+}

@@ -14,15 +14,16 @@ pub type Carrier =
 pub fn noise(filter: Filter, size: Size, edit rng: random.Rng) -> List<F64> {
   claim result.size == size
 
-  // The extra noise at each end is cut off again, so that what's left doesn't fade in or out.
-  white = List.filled_by(size + 2 * filter.ring, _ => rng.float() - 0.5)
-  var samples = filter.apply(white)
-  samples.remove_range(0, filter.ring)
-  samples.truncate(size)
+  // A few samples say little about a noise's level, so it's measured over the filter's ring at
+  // least.
+  measured_size = max(size, filter.ring)
 
-  level = (math.dot(samples, samples) / F64(size)).sqrt()
-  for edit sample in samples { sample /= level }
-  samples
+  // The extra noise at each end is cut off again, so that what's left doesn't fade in or out.
+  white = List.filled_by(measured_size + 2 * filter.ring, _ => rng.float() - 0.5)
+  filtered = filter.apply(white)
+  steady = filtered[filter.ring..filter.ring + measured_size]
+  level = (math.dot(steady, steady) / F64(measured_size)).sqrt()
+  steady[..size].map(sample => sample / level)
 }
 
 // Returns a sine with an RMS level of 1.
