@@ -134,6 +134,19 @@ test "a seed repeats its stimulus, and another seed changes the sound but not th
   expect other.stimulus != first.stimulus and other.activity == first.activity
 }
 
+// A study has to be able to make its stimuli again, so these numbers shouldn't change without
+// notice. hosts/c/test_library.c expects the same ones from the optimized library.
+test "a seed's samples are the same in every build" {
+  (carrier, expected) =
+    each((Carrier.noise, u64(9549797299681317137)), (Carrier.tone, u64(1995952784973674959)))
+  sawtooth = List.filled_by(800, at => F32(at % 50 - 25) / 256.0)
+  settings = Settings { ..keep_two, disabled: [1], smear_db_per_band: 12.0, carrier, seed: 2027 }
+
+  var hash: u64 = 0
+  for sample in run(sawtooth, settings).stimulus { hash = hash *% 1_000_003 +% u64(sample.bits()) }
+  expect hash == expected
+}
+
 test "a stimulus that would clip is refused, and its peak says how far to turn the recording down" {
   :would_clip(peak) = refusal(sweep(0.9), keep_two) else panic("it's refused for clipping")
   expect run(sweep(0.9 / peak * 0.999), keep_two).report.peak.is_near(0.999, 1e-6)

@@ -1,7 +1,9 @@
 // Tests the built library through its C interface.
 #include "vocoder.h"
 
+#include <fenv.h>
 #include <math.h>
+#include <pthread.h>
 #include <stdio.h>
 #include <stdlib.h>
 #include <string.h>
@@ -14,18 +16,124 @@
     }                                                                         \
   } while (0)
 
+enum { SAMPLES = 800, BANDS = 4, FRAME_SIZE = 80, CHANNELS = SAMPLES / FRAME_SIZE * BANDS };
+
 static const vocoder_Layout octaves = {
-    .sample_rate_hz = 16000,
-    .low_hz = 100,
-    .high_hz = 6400,
-    .band_count = 6,
+    .sample_rate_hz = 8000,
+    .low_hz = 200,
+    .high_hz = 3200,
+    .band_count = BANDS,
     .spacing = vocoder_Spacing_logarithmic,
 };
 
+// The hashes that vocoder.tests expects of the same trial.
+static const uint64_t noise_hash = 9549797299681317137u, tone_hash = 1995952784973674959u;
+
+typedef struct {
+  vocoder_Settings settings;
+  float recording[SAMPLES], stimulus[SAMPLES];
+  vocoder_Channel activity[CHANNELS];
+} Trial;
+
+// Sets up a sawtooth, with output buffers that are full of rubbish.
+static void prepare(Trial *trial, vocoder_Carrier carrier) {
+  static int64_t disabled[] = {1};
+  memset(trial, 0xFF, sizeof *trial);
+  for (int at = 0; at < SAMPLES; at++) trial->recording[at] = (at % 50 - 25) / 256.0f;
+  trial->settings = (vocoder_Settings){
+      .layout = octaves,
+      .frame_size = FRAME_SIZE,
+      .keep = 2,
+      .disabled = {.data = disabled, .size = 1},
+      .smear_db_per_band = {.is_some = true, .value = 12},
+      .carrier = carrier,
+      .seed = 2027,
+  };
+}
+
+static vocoder_ReportOrProblem run(Trial *trial) {
+  return vocoder_vocode((vocoder_F32Slice){trial->recording, SAMPLES}, &trial->settings,
+                        (vocoder_MutableF32Slice){trial->stimulus, SAMPLES},
+                        (vocoder_MutableChannelSlice){trial->activity, CHANNELS});
+}
+
+static uint64_t stimulus_hash(vocoder_Carrier carrier) {
+  Trial trial;
+  prepare(&trial, carrier);
+  CHECK(run(&trial).kind == vocoder_ReportOrProblem_ok);
+
+  uint64_t hash = 0;
+  for (int at = 0; at < SAMPLES; at++) {
+    uint32_t bits;
+    memcpy(&bits, &trial.stimulus[at], sizeof bits);
+    hash = hash * 1000003 + bits;
+  }
+  return hash;
+}
+
+static void test_a_seed_gives_the_known_samples(void) {
+  CHECK(stimulus_hash(vocoder_Carrier_noise) == noise_hash);
+  CHECK(stimulus_hash(vocoder_Carrier_tone) == tone_hash);
+}
+
+static void test_the_callers_rounding_mode_changes_nothing(void) {
+  fesetround(FE_UPWARD);
+  test_a_seed_gives_the_known_samples();
+  CHECK(fegetround() == FE_UPWARD);
+  fesetround(FE_TONEAREST);
+}
+
+static void *repeat_the_known_samples(void *unused) {
+  for (int round = 0; round < 50; round++) test_a_seed_gives_the_known_samples();
+  return unused;
+}
+
+static void test_threads_leave_each_other_alone(void) {
+  pthread_t threads[4];
+  for (int i = 0; i < 4; i++) CHECK(!pthread_create(&threads[i], NULL, repeat_the_known_samples, NULL));
+  for (int i = 0; i < 4; i++) CHECK(!pthread_join(threads[i], NULL));
+}
+
+static void test_activity_is_written_frame_by_frame(void) {
+  Trial trial;
+  prepare(&trial, vocoder_Carrier_noise);
+  CHECK(run(&trial).kind == vocoder_ReportOrProblem_ok);
+
+  // A sawtooth's harmonics weaken as they rise, so the lowest two enabled bands are kept.
+  for (int at = 0; at < CHANNELS; at++) {
+    int band = at % BANDS;
+    CHECK(trial.activity[at].is_enabled == (band != 1));
+    CHECK(trial.activity[at].is_kept == (band == 0 || band == 2));
+    CHECK((trial.activity[at].drive > 0) == (band != 1));
+  }
+}
+
+static void test_clipping_leaves_every_byte_alone(void) {
+  Trial trial, before;
+  prepare(&trial, vocoder_Carrier_noise);
+  for (int at = 0; at < SAMPLES; at++) trial.recording[at] *= 10;
+  memcpy(&before, &trial, sizeof trial);
+
+  vocoder_ReportOrProblem result = run(&trial);
+  CHECK(result.kind == vocoder_ReportOrProblem_failed);
+  CHECK(result.failed.kind == vocoder_Problem_would_clip && result.failed.would_clip > 1);
+  CHECK(memcmp(&before, &trial, sizeof trial) == 0);
+}
+
+static void test_an_empty_recording_needs_no_buffers(void) {
+  vocoder_Settings settings = {.layout = octaves, .frame_size = FRAME_SIZE, .keep = 2};
+  vocoder_ReportOrProblem result =
+      vocoder_vocode((vocoder_F32Slice){0}, &settings, (vocoder_MutableF32Slice){0},
+                     (vocoder_MutableChannelSlice){0});
+  CHECK(result.kind == vocoder_ReportOrProblem_ok && result.ok.level == 0);
+}
+
 static void test_bands_are_listed(void) {
   vocoder_BandListOrProblem bands = vocoder_list_bands(&octaves);
-  CHECK(bands.kind == vocoder_BandListOrProblem_ok && bands.ok.size == 6);
-  for (int band = 0; band < 6; band++) CHECK(fabs(bands.ok.data[band].low_hz - (100 << band)) < 1e-9);
+  CHECK(bands.kind == vocoder_BandListOrProblem_ok && bands.ok.size == BANDS);
+  for (int band = 0; band < BANDS; band++) {
+    CHECK(fabs(bands.ok.data[band].low_hz - (200 << band)) < 1e-9);
+  }
   vocoder_drop_BandList(&bands.ok);
 }
 
@@ -42,6 +150,12 @@ static void test_a_problem_is_explained(void) {
 }
 
 int main(void) {
+  test_a_seed_gives_the_known_samples();
+  test_the_callers_rounding_mode_changes_nothing();
+  test_threads_leave_each_other_alone();
+  test_activity_is_written_frame_by_frame();
+  test_clipping_leaves_every_byte_alone();
+  test_an_empty_recording_needs_no_buffers();
   test_bands_are_listed();
   test_a_problem_is_explained();
   puts("The library's C tests passed.");
