@@ -10,3 +10,6 @@ compile() {
 
 compile test_library
 dist/test_library
+
+compile make_stimulus
+python3 -B hosts/c/test_make_stimulus.py

@@ -1,0 +1,165 @@
+// A small caller, which turns a WAV file into a stimulus and a table of channel activity.
+#include "vocoder.h"
+#include "wav.h"
+
+#include <errno.h>
+#include <getopt.h>
+
+static const char usage[] =
+    "usage: make_stimulus [OPTIONS] RECORDING.wav STIMULUS.wav ACTIVITY.csv\n"
+    "  --spacing NAME   greenwood (the default), erb, logarithmic or linear\n"
+    "  --bands N        how many bands there are (16)\n"
+    "  --low HZ         where the lowest band begins (100)\n"
+    "  --high HZ        where the highest band ends (7000)\n"
+    "  --keep N         the most channels that a frame keeps (8)\n"
+    "  --frame N        the samples in a frame (8 ms of them)\n"
+    "  --disable BAND   silences a band, where 0 is the lowest; may be repeated\n"
+    "  --smear DB       spreads each channel, falling by DB a band (no smearing)\n"
+    "  --tones          plays tones in place of noise\n"
+    "  --seed N         chooses the noise, or the tones' phases (0)\n";
+
+static _Noreturn void stop(const char *subject, const char *reason) {
+  fprintf(stderr, "make_stimulus: %s: %s\n", subject, reason);
+  exit(1);
+}
+
+static _Noreturn void stop_with_usage(void) {
+  fputs(usage, stderr);
+  exit(2);
+}
+
+static _Noreturn void stop_refused(vocoder_Problem problem) {
+  vocoder_Text reason = vocoder_explain(&problem);
+  fprintf(stderr, "make_stimulus: refused: %.*s\n", (int)reason.size, reason.data);
+  vocoder_drop_Text(&reason);
+  exit(1);
+}
+
+static void *allocate(size_t count, size_t item_size) {
+  void *items = calloc(count + 1, item_size);
+  if (!items) stop("memory", strerror(errno));
+  return items;
+}
+
+static uint64_t parse_whole(const char *text, uint64_t limit) {
+  char *end;
+  errno = 0;
+  uint64_t number = strtoull(text, &end, 10);
+  if (*text < '0' || *text > '9' || *end || errno || number > limit) stop_with_usage();
+  return number;
+}
+
+static double parse_real(const char *text) {
+  char *end;
+  double number = strtod(text, &end);
+  if (end == text || *end) stop_with_usage();
+  return number;
+}
+
+static vocoder_Spacing parse_spacing(const char *name) {
+  if (!strcmp(name, "greenwood")) return vocoder_Spacing_greenwood;
+  if (!strcmp(name, "erb")) return vocoder_Spacing_erb;
+  if (!strcmp(name, "logarithmic")) return vocoder_Spacing_logarithmic;
+  if (!strcmp(name, "linear")) return vocoder_Spacing_linear;
+  stop_with_usage();
+}
+
+// The default frame size depends on the recording's sample rate, so this stands for it until then.
+enum { DEFAULT_FRAME_SIZE = -1 };
+
+static vocoder_Settings parse_options(int argc, char **argv) {
+  static const struct option options[] = {
+      {"spacing", required_argument, NULL, 'p'}, {"bands", required_argument, NULL, 'b'},
+      {"low", required_argument, NULL, 'l'},     {"high", required_argument, NULL, 'h'},
+      {"keep", required_argument, NULL, 'k'},    {"frame", required_argument, NULL, 'f'},
+      {"disable", required_argument, NULL, 'd'}, {"smear", required_argument, NULL, 'm'},
+      {"tones", no_argument, NULL, 't'},         {"seed", required_argument, NULL, 's'},
+      {0},
+  };
+  vocoder_Settings settings = {
+      .layout = {.low_hz = 100, .high_hz = 7000, .band_count = 16, .spacing = vocoder_Spacing_greenwood},
+      .frame_size = DEFAULT_FRAME_SIZE,
+      .keep = 8,
+      .disabled = {.data = allocate(argc, sizeof(int64_t))},
+      .carrier = vocoder_Carrier_noise,
+  };
+
+  for (int option; (option = getopt_long(argc, argv, "", options, NULL)) != -1;) {
+    switch (option) {
+      case 'p': settings.layout.spacing = parse_spacing(optarg); break;
+      case 'b': settings.layout.band_count = parse_whole(optarg, INT64_MAX); break;
+      case 'l': settings.layout.low_hz = parse_real(optarg); break;
+      case 'h': settings.layout.high_hz = parse_real(optarg); break;
+      case 'k': settings.keep = parse_whole(optarg, INT64_MAX); break;
+      case 'f': settings.frame_size = parse_whole(optarg, INT64_MAX); break;
+      case 'd': settings.disabled.data[settings.disabled.size++] = parse_whole(optarg, INT64_MAX); break;
+      case 'm': settings.smear_db_per_band = (vocoder_F64OrNone){.is_some = true, .value = parse_real(optarg)}; break;
+      case 't': settings.carrier = vocoder_Carrier_tone; break;
+      case 's': settings.seed = parse_whole(optarg, UINT64_MAX); break;
+      default: stop_with_usage();
+    }
+  }
+  return settings;
+}
+
+static FILE *open_file(const char *path, const char *mode) {
+  FILE *file = fopen(path, mode);
+  if (!file) stop(path, strerror(errno));
+  return file;
+}
+
+static void close_file(FILE *file, const char *path) {
+  if (ferror(file) || fclose(file)) stop(path, strerror(errno));
+}
+
+static void write_activity(FILE *file, vocoder_MutableChannelSlice activity, vocoder_BandList bands) {
+  fputs("frame,band,center_hz,envelope,enabled,kept,drive\n", file);
+  for (size_t at = 0; at < activity.size; at++) {
+    vocoder_Channel channel = activity.data[at];
+    size_t band = at % bands.size;
+    fprintf(file, "%zu,%zu,%.1f,%.17g,%d,%d,%.17g\n", at / bands.size, band, bands.data[band].center_hz,
+            channel.envelope, channel.is_enabled, channel.is_kept, channel.drive);
+  }
+}
+
+int main(int argc, char **argv) {
+  vocoder_Settings settings = parse_options(argc, argv);
+  if (argc - optind != 3) stop_with_usage();
+  const char *recording_path = argv[optind], *stimulus_path = argv[optind + 1], *activity_path = argv[optind + 2];
+
+  Sound recording;
+  FILE *file = open_file(recording_path, "rb");
+  if (!read_wav(file, &recording)) stop(recording_path, "not a whole mono 16-bit PCM WAV file");
+  close_file(file, recording_path);
+  settings.layout.sample_rate_hz = recording.rate;
+  if (settings.frame_size == DEFAULT_FRAME_SIZE) settings.frame_size = lround(recording.rate * 0.008);
+
+  vocoder_BandListOrProblem bands = vocoder_list_bands(&settings.layout);
+  if (bands.kind == vocoder_BandListOrProblem_failed) stop_refused(bands.failed);
+  vocoder_IntOrProblem frames = vocoder_frame_count(recording.size, settings.frame_size);
+  if (frames.kind == vocoder_IntOrProblem_failed) stop_refused(frames.failed);
+
+  size_t channel_count = frames.ok * bands.ok.size;
+  vocoder_MutableChannelSlice activity = {allocate(channel_count, sizeof(vocoder_Channel)), channel_count};
+  Sound stimulus = {recording.rate, allocate(recording.size, sizeof(float)), recording.size};
+  vocoder_ReportOrProblem report =
+      vocoder_vocode((vocoder_F32Slice){recording.samples, recording.size}, &settings,
+                     (vocoder_MutableF32Slice){stimulus.samples, stimulus.size}, activity);
+  if (report.kind == vocoder_ReportOrProblem_failed) stop_refused(report.failed);
+
+  // The output files are opened only now, so that a refusal leaves them untouched too.
+  file = open_file(stimulus_path, "wb");
+  write_wav(file, stimulus);
+  close_file(file, stimulus_path);
+  file = open_file(activity_path, "w");
+  write_activity(file, activity, bands.ok);
+  close_file(file, activity_path);
+  printf("level %.1f dB, gain %.1f dB, peak %.3f\n", 20 * log10(report.ok.level), 20 * log10(report.ok.gain),
+         report.ok.peak);
+
+  vocoder_drop_BandList(&bands.ok);
+  free(activity.data);
+  free(stimulus.samples);
+  free(recording.samples);
+  free(settings.disabled.data);
+}

@@ -1,0 +1,77 @@
+// Reads and writes mono 16-bit PCM WAV files.
+#ifndef WAV_H
+#define WAV_H
+
+#include <math.h>
+#include <stdbool.h>
+#include <stdint.h>
+#include <stdio.h>
+#include <stdlib.h>
+#include <string.h>
+
+// Both directions use this scale, so that a sample of exactly 1 fits in 16 bits.
+#define WAV_FULL_SCALE 32767.0
+
+typedef struct {
+  uint32_t rate;
+  float *samples;
+  size_t size;
+} Sound;
+
+static uint32_t get_number(FILE *file, int bytes) {
+  uint32_t number = 0;
+  for (int i = 0; i < bytes; i++) number |= (uint32_t)(getc(file) & 0xFF) << 8 * i;
+  return number;
+}
+
+static void put_number(FILE *file, uint32_t number, int bytes) {
+  for (int i = 0; i < bytes; i++) putc(number >> 8 * i & 0xFF, file);
+}
+
+// Returns false unless the file is a whole mono 16-bit PCM recording. The caller frees the samples.
+static bool read_wav(FILE *file, Sound *sound) {
+  char tag[12];
+  *sound = (Sound){0};
+  if (!fread(tag, 12, 1, file) || memcmp(tag, "RIFF", 4) || memcmp(tag + 8, "WAVE", 4)) return false;
+
+  while (fread(tag, 4, 1, file)) {
+    uint32_t size = get_number(file, 4);
+    long next_chunk = ftell(file) + size + size % 2;
+    if (!memcmp(tag, "fmt ", 4)) {
+      uint32_t format = get_number(file, 2), channels = get_number(file, 2);
+      sound->rate = get_number(file, 4);
+      get_number(file, 4);  // Bytes per second.
+      get_number(file, 2);  // Bytes per sample.
+      if (size < 16 || format != 1 || channels != 1 || get_number(file, 2) != 16) return false;
+    } else if (!memcmp(tag, "data", 4) && sound->rate != 0) {
+      sound->size = size / 2;
+      sound->samples = calloc(sound->size + 1, sizeof(float));
+      if (!sound->samples) return false;
+      for (size_t at = 0; at < sound->size && !feof(file); at++) {
+        sound->samples[at] = (int16_t)get_number(file, 2) / WAV_FULL_SCALE;
+      }
+      return !feof(file) && !ferror(file);
+    }
+    if (fseek(file, next_chunk, SEEK_SET)) return false;
+  }
+  return false;
+}
+
+// The samples have to be from -1 to 1. The caller checks the file for errors.
+static void write_wav(FILE *file, Sound sound) {
+  fputs("RIFF", file);
+  put_number(file, 36 + 2 * sound.size, 4);
+  fputs("WAVEfmt ", file);
+  put_number(file, 16, 4);  // The size of this chunk.
+  put_number(file, 1, 2);   // PCM.
+  put_number(file, 1, 2);   // Mono.
+  put_number(file, sound.rate, 4);
+  put_number(file, 2 * sound.rate, 4);  // Bytes per second.
+  put_number(file, 2, 2);               // Bytes per sample.
+  put_number(file, 16, 2);              // Bits per sample.
+  fputs("data", file);
+  put_number(file, 2 * sound.size, 4);
+  for (size_t at = 0; at < sound.size; at++) put_number(file, lrint(sound.samples[at] * WAV_FULL_SCALE), 2);
+}
+
+#endif
