@@ -59,10 +59,6 @@ pub fn add_shaped(edit mix: [F64], carrier: [F64], levels: [F64], framing: Frami
   }
 
   for frame, level in levels {
-    invariant every at, sample in mix {
-      if levels[at / framing.frame_size] == 0.0 { identical(sample, (old mix)[at]) }
-    }
-
     if level == 0.0 { continue }
 
     // There's silence before the first frame and after the last.

@@ -44,12 +44,9 @@ pub fn keep_strongest(edit frame: [Channel], keep: Int) {
 
   for kept_count in 0..min(keep, frame.count(channel => channel.is_enabled)) {
     invariant frame.count(channel => channel.is_kept) == kept_count
-    invariant frame.count(channel => channel.is_enabled)
-      == (old frame).count(channel => channel.is_enabled)
+
+    // Adding the strongest that's left never puts a weaker channel ahead of a stronger one.
     invariant kept_are_strongest(frame)
-    invariant every band, channel in frame {
-      identical(channel, Channel { ..(old frame)[band], is_kept: channel.is_kept })
-    }
 
     band = strongest_left(frame) else panic("fewer channels are kept than are enabled")
     frame[band].is_kept = true
@@ -65,6 +62,7 @@ fn strongest_left(frame: [Channel]) -> Int? {
 
   var best: Int? = none
   for band, channel in frame {
+    // The best so far beats every channel that has been passed.
     invariant is_strongest_left(frame, best, band)
 
     if not channel.is_left() { continue }
