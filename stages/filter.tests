@@ -1,4 +1,3 @@
-import arrays
 import math { tau }
 
 const rate = 16_000.0
@@ -13,9 +12,11 @@ fn filter_for(low_hz: F64, high_hz: F64) -> Filter {
 
 fn click(size: Size, at: Int) -> List<F64> { List.filled_by(size, i => F64(Int(i == at))) }
 
+fn warped(hz: F64) -> F64 { (pi * hz / rate).tan() }
+
 // The textbook gain of a fourth-order Butterworth band-pass, squared for the two passes.
 fn textbook_gain(low_hz: F64, high_hz: F64, hz: F64) -> F64 {
-  [low, high, at] = arrays.map([low_hz, high_hz, hz], f => (pi * f / rate).tan())
+  (low, high, at) = (warped(low_hz), warped(high_hz), warped(hz))
   distance = (at * at - low * high) / (at * (high - low))
   1.0 / (1.0 + (F64(2).sqrt() - 1.0) * distance.powi(8))
 }
