@@ -16,3 +16,20 @@
 4. The same recording, settings and seed give me every sample again, exactly.
 5. A stimulus has the level of its recording, and never clips. If it can't do both, it's refused.
 6. A refusal leaves my stimulus and activity buffers as they were.
+
+## Other rules
+- A frame keeps its full number of channels even in silence, where the lowest enabled ones win the tie.
+- Asking to keep more channels than are enabled keeps all the enabled ones.
+- A band may be listed as disabled twice. Its envelope is still measured and reported.
+- The seed changes only the carriers, and never the activity. A band's carrier doesn't depend on which
+  channels are kept, disabled or smeared, so conditions with one seed share their noise.
+- A silent or empty recording gives a silent or empty stimulus, with a gain of 1. A recording with sound
+  is refused if no channel can play.
+- There's no limit on the gain. If the enabled bands hold almost nothing, that's still raised to the
+  recording's level, and the report's gain shows it.
+- A sample of exactly -1 or 1 isn't clipping, and peaks between samples aren't looked for. The recording
+  itself may go beyond full scale, but may not hold an infinity or a NaN.
+- The bands must lie strictly between 0 Hz and half the sample rate. A band is refused if its filter
+  would ring for more than 2^22 samples, as one narrower than about 0.12 Hz does at 48 kHz.
+- The caller rounds the stimulus to 16 bits without dither, and leaves its output files alone if the
+  stimulus is refused.

@@ -1,3 +1,97 @@
 # Speech Through Fewer Channels
-A channel vocoder for listening experiments, as a library that C programs call. SPEC.md says what
-it's for, and NOTES.md has its rules.
+A channel vocoder for listening experiments, as a library that C programs call. It splits a recording
+into ear-like bands, keeps the strongest in each frame, and uses their envelopes to shape noise or
+tones. Channels can be disabled, or smeared into their neighbors. The stimulus has the recording's
+RMS level, and is refused if that would clip.
+
+## Build it and try it
+```sh
+stet build --lib c vocoder.stet -o dist/c
+cc -O2 -iquote dist/c hosts/c/make_stimulus.c dist/c/libvocoder.a -pthread -lm -o dist/make_stimulus
+python3 hosts/c/sample_speech.py dist/speech.wav
+dist/make_stimulus --bands 16 --keep 4 --smear 12 --seed 7 dist/speech.wav dist/stimulus.wav dist/activity.csv
+```
+That prints `level -25.3 dB, gain -0.4 dB, peak 0.349`. The caller takes any mono 16-bit PCM WAV file
+in place of the synthetic speech, and lists its options when it's run with no arguments.
+
+## Call it from C
+```c
+#include "vocoder.h"
+#include <math.h>
+#include <stdio.h>
+
+enum { SAMPLES = 16000, FRAME_SIZE = 128, BANDS = 8 };
+enum { CHANNELS = (SAMPLES + FRAME_SIZE - 1) / FRAME_SIZE * BANDS };
+static float recording[SAMPLES], stimulus[SAMPLES];
+static vocoder_Channel activity[CHANNELS];
+
+int main(void) {
+  for (int at = 0; at < SAMPLES; at++) recording[at] = 0.1 * sin(0.05 * at + 4e-5 * at * at);
+
+  int64_t disabled[] = {3};
+  vocoder_Settings settings = {
+      .layout = {.sample_rate_hz = 16000, .low_hz = 100, .high_hz = 7000,
+                 .band_count = BANDS, .spacing = vocoder_Spacing_greenwood},
+      .frame_size = FRAME_SIZE,
+      .keep = 2,
+      .disabled = {.data = disabled, .size = 1},            // Leave this out to enable them all.
+      .smear_db_per_band = {.is_some = true, .value = 12},  // Leave this out for no smearing.
+      .carrier = vocoder_Carrier_noise,
+      .seed = 7,
+  };
+
+  vocoder_ReportOrProblem result = vocoder_vocode(
+      (vocoder_F32Slice){recording, SAMPLES}, &settings,
+      (vocoder_MutableF32Slice){stimulus, SAMPLES}, (vocoder_MutableChannelSlice){activity, CHANNELS});
+  if (result.kind == vocoder_ReportOrProblem_failed) {
+    vocoder_Text reason = vocoder_explain(&result.failed);
+    fprintf(stderr, "%.*s\n", (int)reason.size, reason.data);
+    vocoder_drop_Text(&reason);
+    return 1;
+  }
+
+  for (int band = 0; band < BANDS; band++) {
+    if (activity[100 * BANDS + band].is_kept) printf("frame 100 keeps band %d\n", band);
+  }
+}
+```
+Compile it as the caller was compiled above. dist/c/vocoder.h documents every field and refusal.
+`vocoder_frame_count` helps to size the activity, and `vocoder_list_bands` gives the bands' frequencies.
+
+Samples are mono floats, with full scale at -1 and 1. Calls share nothing, so threads may make them at
+the same time. Bad numbers and wrong buffer sizes are refused. But overlapping buffers, a spacing or a
+carrier that isn't one of the header's, or a lack of memory aborts the process, unless the call is
+inside `vocoder_TRY`.
+
+With 22 noise bands at 48 kHz, a 3 s sentence took 0.1 s on one core, and ten minutes took 28 s and
+800 MB.
+
+## How the sound is made
+1. **Bands** are equally wide on the Greenwood, ERB, logarithmic or linear scale. Each is a Butterworth
+   band-pass from a fourth-order prototype, run forward and backward. So it has no delay, is 3 dB down
+   at its edges, and falls 48 dB an octave. There's no pre-emphasis, so apply any to the recording.
+2. **An envelope** is the band's RMS level under a triangular window that's two frames wide. So the
+   frame size sets how fast it can change.
+3. **Each frame keeps** its strongest enabled channels, with ties going to the lower band.
+4. **Smearing** adds each kept channel's power to every enabled band, less the given decibels for each
+   band of distance. The result is the channel's *drive*.
+5. **A carrier** is noise through the band's filter, or a tone at its center. It's multiplied by the
+   drive, which fades in and out inside the frames that have any. It isn't filtered again, so very
+   short frames widen its spectrum.
+6. **One gain** brings the sum to the recording's level.
+
+## What's proved, and what's tested
+**Proved,** of every call of `vocoder_vocode` that returns:
+- In the activity that it writes, each frame keeps as many channels as were asked for, or all the
+  enabled ones if there are fewer. They're the enabled channels with the highest envelopes, and a tie
+  goes to the lower band. Measuring the envelopes is only tested.
+- A disabled channel's drive is zero. Without smearing, so is a dropped channel's, and a kept
+  channel's is its envelope. Turning the drives into sound is only tested.
+- A refused call leaves the stimulus and the activity as they were.
+
+**Checked on every call:** no sample outside -1 to 1 is written.
+
+**Only tested:** the band edges, filters, envelopes, smearing and carriers; that the level matches; that
+good input isn't refused; and the C caller. That a seed repeats every sample is tested against fixed
+hashes, on several threads and in another rounding mode, and the compiler checks that the library
+reads no clock, file or outside randomness. The tests use synthetic sounds, and no recorded speech.
