@@ -133,6 +133,11 @@ fn synthesize(
   framing: Framing,
   settings: Settings,
 ) -> List<F64> {
+  require filters.size == settings.layout.band_count
+  require activity.size == framing.count() * filters.size
+
+  claim result.size == framing.sample_count
+
   size = framing.sample_count
   layout = settings.layout
   var mix = List.filled(size, 0.0)

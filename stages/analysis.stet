@@ -43,6 +43,7 @@ fn decide_frame(envelopes: [F64], rules: Rules) -> List<Channel> {
     is_kept: false,
   })
 
+  // allow(slow-guard): one pass over a frame is cheap, and a NaN would spoil the choice unnoticed.
   selection.keep_strongest(edit frame, rules.keep)
   var drives = frame.map(channel => if channel.is_kept { channel.envelope } else { 0.0 })
   if rules.smear_db_per_band is some(slope) { drives = smear.spread(drives, slope) }
