@@ -1,4 +1,5 @@
 import math { tau }
+import ./plain
 
 const octaves = Layout {
   sample_rate_hz: 8000.0,
@@ -297,4 +298,66 @@ test "the most extreme bands that are allowed still make a stimulus" {
   layout = Layout { ..octaves, low_hz, high_hz, band_count: 1 }
   made = run(sweep(0.1), Settings { ..keep_two, layout, carrier: :tone })
   expect (rms(made.stimulus) / rms(sweep(0.1)) - 1.0).abs() < 1e-7
+}
+
+// The ear-like bands that a study would use.
+const ear = Layout {
+  sample_rate_hz: 16_000.0,
+  low_hz: 100.0,
+  high_hz: 7000.0,
+  band_count: 22,
+  spacing: :greenwood,
+}
+
+// It has something in every band, and is too quiet to clip. Its pitch rises, so the choice changes.
+fn buzz(size: Size) -> List<F32> {
+  List.filled_by(size, at => F32((at + at * at / 64) % 50 - 25) / 1024.0)
+}
+
+fn expect_plain_answer(recording: [F32], settings: Settings) {
+  made = run(recording, settings)
+  for at, expected in plain.envelopes(recording, settings) {
+    expect (made.activity[at].envelope - expected).abs() <= 1e-12 * expected
+  }
+
+  for at, expected in plain.mix(made.activity, recording.size, settings) {
+    error = F64(made.stimulus[at]) - expected * made.report.gain
+    expect error.abs() <= 1e-7 * made.report.peak
+  }
+}
+
+test "a study's conditions give what the plain vocoder gives" {
+  (band_count, spacing, keep) = each(
+    (22, Spacing.greenwood, 22),
+    (16, Spacing.erb, 4),
+    (12, Spacing.logarithmic, 1),
+    (8, Spacing.linear, 2),
+  )
+  expect_plain_answer(buzz(500), Settings {
+    layout: Layout { ..ear, band_count, spacing },
+    frame_size: 128,
+    keep,
+    disabled: each(List<Int>(), [5, 0]),
+    smear_db_per_band: each(none, 6.0),
+    carrier: each(Carrier.all),
+    seed: 2027,
+  })
+}
+
+test "any condition gives what the plain vocoder gives" (
+  size: u8,
+  condition: Condition,
+  extra_bands: u8,
+) {
+  band_count = condition.band_count + extra_bands % 28
+  settings = Settings {
+    ..condition.settings(),
+    layout: Layout { ..ear, band_count, spacing: condition.spacing },
+  }
+
+  if settings.keep == 0 or Set.of(settings.disabled).size == band_count {
+    expect run(buzz(Int(size) + 1), settings) fails :silent_stimulus
+  } else {
+    expect_plain_answer(buzz(Int(size) + 1), settings)
+  }
 }

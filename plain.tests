@@ -1,0 +1,78 @@
+// A slow, plain vocoder for tests to compare with, written from README.md's "How the sound is
+// made". It shares the band list, the filter and the making of noise with the library, since those
+// are tested against their textbook definitions. Don't share any more, or one slip would change
+// both.
+
+import math { tau }
+import random
+import ./stages/carrier
+import ./stages/filter { Filter }
+import ./vocoder { Band, Channel, Settings, list_bands }
+
+fn filter_for(band: Band, settings: Settings) -> Filter {
+  Filter.design(band, settings.layout.sample_rate_hz) else panic("a listed band has a filter")
+}
+
+// Returns a frame's middle and half its width, where sample n lasts from n to n + 1.
+fn middle_and_half(frame: Int, frame_size: Int, size: Int) -> (F64, F64) {
+  start = frame * frame_size
+  half = F64(min(frame_size, size - start)) / 2.0
+  (F64(start) + half, half)
+}
+
+// Returns the envelopes in the order of the activity.
+pub fn envelopes(recording: [F32], settings: Settings) -> List<F64> {
+  signals = list_bands(settings.layout)
+    .map(band => filter_for(band, settings).apply(recording.map(sample => F64(sample))))
+
+  var levels = List<F64>()
+  for frame in 0..recording.size.ceil_div(settings.frame_size) {
+    (middle, _) = middle_and_half(frame, settings.frame_size, recording.size)
+    weights = List.filled_by(
+      recording.size,
+      at => max(0.0, F64(settings.frame_size) - (F64(at) + 0.5 - middle).abs()),
+    )
+
+    for signal in signals {
+      var power = 0.0
+      for at, sample in signal { power += weights[at] * sample * sample }
+      levels.push((power / weights.sum()).sqrt())
+    }
+  }
+
+  levels
+}
+
+// Returns the sum of the shaped carriers, before the gain that matches its level.
+pub fn mix(activity: [Channel], size: Size, settings: Settings) -> List<F64> {
+  bands = list_bands(settings.layout)
+  var samples = List.filled(size, 0.0)
+  for index, band in bands {
+    drives = activity.chunks(bands.size).map(frame => frame[index].drive)
+    for at, source in carrier_of(index, band, size, settings) {
+      samples[at] += source * faded(drives, at, settings.frame_size, size)
+    }
+  }
+
+  samples
+}
+
+fn carrier_of(index: Int, band: Band, size: Size, settings: Settings) -> List<F64> {
+  var rng = random.stream(settings.seed, index)
+  if settings.carrier is :noise {
+    return carrier.noise(filter_for(band, settings), size, edit rng)
+  }
+
+  phase = tau * rng.float()
+  step = tau * band.center_hz / settings.layout.sample_rate_hz
+  List.filled_by(size, at => F64(2).sqrt() * (phase + step * F64(at)).sin())
+}
+
+// A drive runs from its frame's middle to its geometric mean with the nearer neighbor's.
+fn faded(drives: [F64], at: Int, frame_size: Int, size: Int) -> F64 {
+  frame = at / frame_size
+  (middle, half) = middle_and_half(frame, frame_size, size)
+  offset = (F64(at) + 0.5 - middle) / half
+  neighbor = drives.get(if offset < 0.0 { frame - 1 } else { frame + 1 }) else 0.0
+  (1.0 - offset.abs()) * drives[frame] + offset.abs() * (drives[frame] * neighbor).sqrt()
+}
