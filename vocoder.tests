@@ -142,10 +142,13 @@ test "a seed's samples are the same in every build" {
     each((Carrier.noise, u64(9549797299681317137)), (Carrier.tone, u64(1995952784973674959)))
   sawtooth = List.filled_by(800, at => F32(at % 50 - 25) / 256.0)
   settings = Settings { ..keep_two, disabled: [1], smear_db_per_band: 12.0, carrier, seed: 2027 }
+  expect hash_of(run(sawtooth, settings).stimulus) == expected
+}
 
+fn hash_of(samples: [F32]) -> u64 {
   var hash: u64 = 0
-  for sample in run(sawtooth, settings).stimulus { hash = hash *% 1_000_003 +% u64(sample.bits()) }
-  expect hash == expected
+  for sample in samples { hash = hash *% 1_000_003 +% u64(sample.bits()) }
+  hash
 }
 
 test "a stimulus that would clip is refused, and its peak says how far to turn the recording down" {
@@ -360,4 +363,77 @@ test "any condition gives what the plain vocoder gives" (
   } else {
     expect_plain_answer(buzz(Int(size) + 1), settings)
   }
+}
+
+// With frames of one sample nothing fades, so a band that plays alone gives away its carrier.
+fn carrier_heard(band: Int, settings: Settings) -> List<F64> {
+  require settings.frame_size == 1
+
+  count = settings.layout.band_count
+  others = List.filled_by(count, other => other).filter(other => other != band)
+  made = run(buzz(200), Settings { ..settings, keep: 1, disabled: others, smear_db_per_band: none })
+  List.filled_by(
+    200,
+    at => F64(made.stimulus[at]) / made.report.gain / made.activity[at * count + band].drive,
+  )
+}
+
+test "conditions with one seed share their carriers, whatever is kept, disabled or smeared" {
+  base = Settings { layout: ear, frame_size: 1, keep: 1, carrier: each(Carrier.all), seed: 7 }
+  carriers = List.filled_by(22, band => carrier_heard(band, base))
+  losses: List<(List<Int>, F64?)> = [([], none), ([0, 9], none), ([], 6.0), ([21, 4], 0.0)]
+  for keep in [1, 2, 3, 8, 22] {
+    for (disabled, slope) in losses {
+      made = run(buzz(200), Settings { ..base, keep, disabled, smear_db_per_band: slope })
+      for at, frame in made.activity.chunks(22).list() {
+        var expected = 0.0
+        for band, channel in frame { expected += channel.drive * carriers[band][at] }
+        expect (F64(made.stimulus[at]) - expected * made.report.gain).abs() < 1e-7
+      }
+    }
+  }
+}
+
+test "a tone is at its band's listed center, on every spacing" {
+  layout = Layout { ..ear, band_count: 8, spacing: each(Spacing.all) }
+  settings = Settings { layout, frame_size: 1, keep: 1, carrier: :tone, seed: 7 }
+  for index, band in list_bands(layout) {
+    // In a sine, each sample's neighbors add up to it times twice the cosine of the step.
+    tone = carrier_heard(index, settings)
+    var across = 0.0, power = 0.0
+    for at in 1..199 {
+      across += tone[at] * (tone[at - 1] + tone[at + 1])
+      power += tone[at] * tone[at]
+    }
+
+    expect ((across / power / 2.0).acos() / tau * 16_000.0 - band.center_hz).abs() < 0.001
+  }
+}
+
+test "no two bands draw the same random numbers, even with seeds that are next to each other" {
+  // A tone's first sample shows its generator's first number, whatever the band's frequency.
+  var firsts = List<F64>()
+  for seed in [u64(0), 1, 2] {
+    settings = Settings { layout: ear, frame_size: 1, keep: 1, carrier: :tone, seed }
+    for band in 0..22 { firsts.push(carrier_heard(band, settings)[0]) }
+  }
+
+  firsts.sort_by(sample => sample)
+  for at in 1..firsts.size { expect firsts[at] - firsts[at - 1] > 1e-6 }
+}
+
+fn study_hash(spacing: Spacing, band_count: Int, keep: Int, carrier: Carrier) -> u64 {
+  layout = Layout { ..ear, band_count, spacing }
+  settings = Settings { layout, frame_size: 128, keep, carrier, seed: 2027 }
+  hash_of(run(buzz(800), settings).stimulus)
+}
+
+// These mustn't change without notice either, and hosts/c/test_library.c has them too.
+test study_hash {
+  :greenwood, 22, 22, :noise => 5479656767314721196
+  :greenwood, 8, 8, :tone    => 3925164598388909047
+  :erb, 16, 8, :noise        => 4533183549092621782
+  :erb, 22, 22, :tone        => 13725450787610156020
+  :linear, 8, 4, :noise      => 11195244738230280594
+  :linear, 12, 1, :tone      => 4043945211229207859
 }
