@@ -12,4 +12,5 @@ compile test_library
 dist/test_library
 
 compile make_stimulus
+compile call_library
 python3 -B hosts/c/test_make_stimulus.py

@@ -3,6 +3,7 @@ import array
 import csv
 import math
 import pathlib
+import struct
 import subprocess
 import tempfile
 import unittest
@@ -11,6 +12,40 @@ import wave
 from sample_speech import rms, speech, write_wav
 
 SPEECH = speech()
+
+# What the usage text promises when no option is given, in the order of call_library's arguments.
+DEFAULTS = dict(
+    rate=16_000, low=100, high=7000, bands=16, spacing=0, frame=128, keep=8, smear=None, carrier=0, seed=0
+)
+
+# Each spacing's scale as it was published, in the order of the library's header.
+SCALES = [
+    lambda hz: math.log10(hz / 165.4 + 0.88) / 0.06,
+    lambda hz: 21.4 * math.log10(4.37 * hz / 1000 + 1),
+    math.log2,
+    lambda hz: hz,
+]
+
+
+def call_library(recording, condition, disabled):
+    """Returns the report, the samples and the channels that the library itself gives."""
+    arguments = [str(value) for value in [*condition.values(), *disabled]]
+    floats = array.array("f", (sample / 32767 for sample in recording))
+    done = subprocess.run(["dist/call_library", *arguments], input=floats.tobytes(), capture_output=True, check=True)
+    report, *rows = [[float(word) for word in line.split()] for line in done.stdout.splitlines()]
+    return report, [sample for [sample] in rows[: len(recording)]], rows[len(recording) :]
+
+
+def chunk(tag, contents):
+    return tag + struct.pack("<I", len(contents)) + contents + bytes(len(contents) % 2)
+
+
+def riff(*chunks):
+    return chunk(b"RIFF", b"WAVE" + b"".join(chunks))
+
+
+def format_chunk(encoding=1, bits=16, extra=b""):
+    return chunk(b"fmt ", struct.pack("<HHIIHH", encoding, 1, 16_000, 2000 * bits, bits // 8, bits) + extra)
 
 
 class MakeStimulusTest(unittest.TestCase):
@@ -45,6 +80,59 @@ class MakeStimulusTest(unittest.TestCase):
         self.assertEqual(done.returncode, code)
         self.assertIn(message, done.stderr)
         self.assertEqual((self.stimulus.read_text(), self.activity.read_text()), ("old stimulus", "old activity"))
+
+    def assert_condition(self, options, disabled=(), **changes):
+        """Checks all that the caller writes against a call of the library, with these changes to the defaults."""
+        condition = DEFAULTS | changes
+        recording = SPEECH[1000:5001]
+        write_wav(self.recording, recording, rate=condition["rate"])
+        (level, gain, peak), samples, channels = call_library(recording, condition, disabled)
+
+        done = self.call(options)
+        report = f"level {20 * math.log10(level):.1f} dB, gain {20 * math.log10(gain):.1f} dB, peak {peak:.3f}\n"
+        self.assertEqual((done.returncode, done.stderr, done.stdout), (0, "", report), options)
+
+        expected = self.stimulus.with_name("expected.wav")
+        write_wav(expected, array.array("h", (round(x * 32767) for x in samples)), rate=condition["rate"])
+        self.assertTrue(self.stimulus.read_bytes() == expected.read_bytes(), f"the stimulus of {options!r}")
+
+        frames = self.frames(condition["bands"])
+        written = [[row[name] for name in ["envelope", "enabled", "kept", "drive"]] for rows in frames for row in rows]
+        self.assertTrue(written == channels, f"the activity of {options!r}")
+
+        scale = SCALES[condition["spacing"]]
+        start, end = scale(condition["low"]), scale(condition["high"])
+        for frame, rows in enumerate(frames):
+            for band, row in enumerate(rows):
+                self.assertEqual((row["frame"], row["band"]), (frame, band))
+                middle = start + (end - start) * (band + 0.5) / condition["bands"]
+                self.assertTrue(scale(row["center_hz"] - 0.051) < middle < scale(row["center_hz"] + 0.051), options)
+
+    def test_each_option_changes_its_own_setting_and_no_other(self):
+        self.assert_condition("")
+        for spacing, name in enumerate(["greenwood", "erb", "logarithmic", "linear"]):
+            self.assert_condition(f"--spacing {name}", spacing=spacing)
+        self.assert_condition("--bands 22", bands=22)
+        self.assert_condition("--low 187.5", low=187.5)
+        self.assert_condition("--high 5000.5", high=5000.5)
+        self.assert_condition("--keep 3", keep=3)
+        self.assert_condition("--frame 77", frame=77)
+        self.assert_condition("--disable 2 --disable 0 --disable 15", disabled=[2, 0, 15])
+        self.assert_condition("--smear 4.5", smear=4.5)
+        self.assert_condition("--smear 0", smear=0)
+        self.assert_condition("--tones", carrier=1)
+        self.assert_condition("--seed 18446744073709551615", seed=2**64 - 1)
+
+    def test_options_work_together(self):
+        self.assert_condition(
+            "--seed 7 --tones --smear 12 --disable 4 --frame 300 --keep 2 --high 3500 --low 250 --bands 9 --spacing erb",
+            rate=8000, low=250, high=3500, bands=9, spacing=1, frame=300, keep=2, smear=12, carrier=1, seed=7,
+            disabled=[4],
+        )
+
+    def test_the_stimulus_and_the_default_frame_follow_the_recordings_rate(self):
+        for rate, frame in [(22_050, 176), (44_100, 353), (96_000, 768)]:
+            self.assert_condition("", rate=rate, frame=frame)
 
     def test_every_condition_has_the_recordings_level(self):
         for spacing in ["greenwood", "erb", "logarithmic", "linear"]:
@@ -89,6 +177,17 @@ class MakeStimulusTest(unittest.TestCase):
             self.assert_refused("", 1, "not a whole mono")
         write_wav(self.recording, SPEECH, channels=2)
         self.assert_refused("", 1, "not a whole mono")
+
+    def test_a_recording_in_another_encoding_is_refused(self):
+        for header in [format_chunk(bits=8), format_chunk(bits=24), format_chunk(encoding=3), b""]:
+            self.recording.write_bytes(riff(header, chunk(b"data", SPEECH[:6000].tobytes())))
+            self.assert_refused("", 1, "not a whole mono")
+
+    def test_a_recordings_other_chunks_are_passed_over(self):
+        expected = self.make()
+        notes = chunk(b"LIST", b"odd")
+        self.recording.write_bytes(riff(format_chunk(extra=bytes(2)), notes, chunk(b"data", SPEECH.tobytes()), notes))
+        self.assertEqual(self.make(), expected)
 
     def test_a_long_recording_that_is_mostly_silence(self):
         recording = SPEECH * 45 + array.array("h", [0]) * (48_000 * 90)
