@@ -62,14 +62,21 @@ pub spec fn follows_rules(activity: [Channel], frames: Int, bands: Int, rules: R
 
 pub spec fn frame_follows_rules(frame: [Channel], rules: Rules) -> Bool {
   selection.keeps_strongest(frame, rules.keep) and every band, channel in frame {
-    channel.is_enabled == not rules.disabled.has(band) and has_allowed_drive(channel, rules)
+    channel.is_enabled == not rules.disabled.has(band) and has_right_drive(frame, band, rules)
   }
 }
 
 // A disabled channel is silent. Without smearing, the kept channels play their envelopes and no
-// others play at all.
-pub spec fn has_allowed_drive(channel: Channel, rules: Rules) -> Bool {
-  if not channel.is_enabled { return channel.drive == 0.0 }
-  if rules.smear_db_per_band is not none { return true }
-  identical(channel.drive, if channel.is_kept { channel.envelope } else { 0.0 })
+// others play at all. With it, each plays what reaches it from the kept channels.
+pub spec fn has_right_drive(frame: [Channel], band: Int, rules: Rules) -> Bool {
+  require 0 <= band < frame.size
+
+  if not frame[band].is_enabled { return frame[band].drive == 0.0 }
+  levels = kept_levels(frame)
+  slope = rules.smear_db_per_band else return identical(frame[band].drive, levels[band])
+  identical(frame[band].drive, smear.smeared(levels, slope, band))
+}
+
+spec fn kept_levels(frame: [Channel]) -> [F64] {
+  frame.map(channel => if channel.is_kept { channel.envelope } else { 0.0 })
 }
