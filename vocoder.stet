@@ -2,6 +2,8 @@
 
 pub module
 
+part refusals
+
 import random
 import ./problem
 import ./stages/analysis { Rules }
@@ -69,6 +71,19 @@ export fn vocode(
     )
   }
 
+  // A refusal names a problem that the input really has, unless it's about the level.
+  claim if fails reason {
+    input_has(reason, recording, settings, stimulus.size, activity.size)
+      or reason is :silent_stimulus | :would_clip(_)
+  }
+
+  // Bad input is always refused as such.
+  claim every fault: Problem {
+    if input_has(fault, recording, settings, stimulus.size, activity.size) {
+      fails reason and input_has(reason, recording, settings, stimulus.size, activity.size)
+    }
+  }
+
   filters = design_filters(settings.layout)
   framing = framing_for(recording.size, settings.frame_size)
   rules = settings.rules()
@@ -86,11 +101,27 @@ export fn vocode(
 
 // Returns how many frames a recording has. The last one may be shorter than the rest.
 export fn frame_count(sample_count: Size, frame_size: Int) -> Int fails Problem {
+  claim if frame_size < 1 {
+    fails :bad_frame_size
+  } else {
+    succeeds and (result - 1) * frame_size < sample_count <= result * frame_size
+  }
+
   framing_for(sample_count, frame_size).count()
 }
 
 // Returns a layout's bands, from the lowest to the highest.
 export fn list_bands(layout: Layout) -> List<Band> fails Problem {
+  claim if fails reason { layout_has(reason, layout) }
+  claim if succeeds {
+    every reason: Problem { not layout_has(reason, layout) }
+  }
+
+  claim if succeeds {
+    result.size == layout.band_count
+      and every index, band in result { identical(band, layout.band(index)) }
+  }
+
   List.filled_by(design_filters(layout).size, index => layout.band(index))
 }
 
@@ -99,6 +130,10 @@ export fn explain(refusal: Problem) -> Text { "{refusal}" }
 
 fn design_filters(layout: Layout) -> List<Filter> fails Problem {
   claim if succeeds { result.size == layout.band_count >= 1 }
+  claim if fails reason { layout_has(reason, layout) }
+  claim if succeeds {
+    every reason: Problem { not layout_has(reason, layout) }
+  }
 
   layout.check()
 

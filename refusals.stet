@@ -1,0 +1,39 @@
+// Says what each refusal means, for the claims on the exported calls. None of this is compiled.
+
+part of vocoder
+
+// Whether this problem is really there in a call's arguments.
+pub spec fn input_has(
+  reason: Problem,
+  recording: [F32],
+  settings: Settings,
+  stimulus_size: Int,
+  activity_size: Int,
+) -> Bool {
+  layout = settings.layout
+  match reason {
+    :bad_frequency_range | :bad_band_count | :unusable_band(_) => layout_has(reason, layout)
+    :bad_frame_size => settings.frame_size < 1
+    :bad_keep => settings.keep < 0
+    :no_such_band(band) => settings.disabled.has(band) and not 0 <= band < layout.band_count
+    :bad_smear => settings.smear_db_per_band is some(slope) and not slope >= 0.0
+    :wrong_stimulus_size => stimulus_size != recording.size
+    :wrong_activity_size => settings.frame_size >= 1
+      and activity_size != recording.size.ceil_div(settings.frame_size) * layout.band_count
+    :bad_sample(at) => 0 <= at < recording.size and not recording[at].is_finite()
+
+    // These only show in the sound that's made.
+    :silent_stimulus | :would_clip(_) => false
+  }
+}
+
+pub spec fn layout_has(reason: Problem, layout: Layout) -> Bool {
+  match reason {
+    :bad_frequency_range =>
+      not (0.0 < layout.low_hz < layout.high_hz < layout.sample_rate_hz / 2.0 < F64.infinity())
+    :bad_band_count => layout.band_count < 1
+    :unusable_band(index) => 0 <= index < layout.band_count
+      and Filter.design(layout.band(index), layout.sample_rate_hz) is none
+    else => false
+  }
+}
