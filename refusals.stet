@@ -3,7 +3,7 @@
 part of vocoder
 
 // Whether this problem is really there in a call's arguments.
-pub spec fn input_has(
+spec fn input_has(
   reason: Problem,
   recording: [F32],
   settings: Settings,
@@ -27,7 +27,7 @@ pub spec fn input_has(
   }
 }
 
-pub spec fn layout_has(reason: Problem, layout: Layout) -> Bool {
+spec fn layout_has(reason: Problem, layout: Layout) -> Bool {
   match reason {
     :bad_frequency_range =>
       not (0.0 < layout.low_hz < layout.high_hz < layout.sample_rate_hz / 2.0 < F64.infinity())

@@ -5,6 +5,7 @@ pub module
 part refusals
 
 import random
+import ./hearing
 import ./problem
 import ./stages/analysis { Rules }
 import ./stages/bands
@@ -63,12 +64,40 @@ export fn vocode(
       activity,
       recording.size.ceil_div(settings.frame_size),
       settings.layout.band_count,
-      Rules {
-        keep: settings.keep,
-        disabled: settings.disabled,
-        smear_db_per_band: settings.smear_db_per_band,
-      },
+      rules_of(settings),
     )
+  }
+
+  // The stimulus is one gain times the channels that may be heard, and has nothing else in it.
+  claim if succeeds {
+    framing = Framing { sample_count: recording.size, frame_size: settings.frame_size }
+    carriers = hearing.carriers(
+      design_filters(settings.layout),
+      settings.layout,
+      settings.carrier,
+      settings.seed,
+      recording.size,
+    )
+    every at, sample in stimulus {
+      sample
+        == if level.has_sound(recording) {
+          F32(
+            hearing.heard(carriers, activity, rules_of(settings), framing, at, carriers.size)
+              * result.gain
+          )
+        } else {
+          0.0
+        }
+    }
+  }
+
+  // Nothing spills into a frame whose channels are all at rest.
+  claim if succeeds {
+    count = settings.layout.band_count
+    every at, sample in stimulus {
+      first = at / settings.frame_size * count
+      sample == 0.0 or any band in 0..count { activity[first + band].drive != 0.0 }
+    }
   }
 
   // A refusal names a problem that the input really has, unless it's about the level.
@@ -130,6 +159,7 @@ export fn explain(refusal: Problem) -> Text { "{refusal}" }
 
 fn design_filters(layout: Layout) -> List<Filter> fails Problem {
   claim if succeeds { result.size == layout.band_count >= 1 }
+
   claim if fails reason { layout_has(reason, layout) }
   claim if succeeds {
     every reason: Problem { not layout_has(reason, layout) }
@@ -161,6 +191,14 @@ fn Settings.rules(self) -> Rules fails Problem {
   Rules { keep: @keep, disabled: @disabled, smear_db_per_band: @smear_db_per_band }
 }
 
+spec fn rules_of(settings: Settings) -> Rules {
+  Rules {
+    keep: settings.keep,
+    disabled: settings.disabled,
+    smear_db_per_band: settings.smear_db_per_band,
+  }
+}
+
 // Adds up each band's carrier, shaped by its channel's drive.
 fn synthesize(
   activity: [Channel],
@@ -170,21 +208,51 @@ fn synthesize(
 ) -> List<F64> {
   require filters.size == settings.layout.band_count
   require activity.size == framing.count() * filters.size
+  proved require analysis.follows_rules(activity, framing.count(), filters.size, rules_of(settings))
 
   claim result.size == framing.sample_count
+  claim every at, sample in result {
+    first = at / framing.frame_size * filters.size
+    sample == 0.0 or any band in 0..filters.size { activity[first + band].drive != 0.0 }
+  }
+
+  spec carriers = hearing.carriers(
+    filters, settings.layout, settings.carrier, settings.seed, framing.sample_count,
+  )
+  claim every at, sample in result {
+    identical(
+      sample,
+      hearing.heard(carriers, activity, rules_of(settings), framing, at, filters.size),
+    )
+  }
 
   size = framing.sample_count
   layout = settings.layout
   var mix = List.filled(size, 0.0)
   for band, band_filter in filters {
-    // Each band has a generator of its own, so its carrier is the same whatever the others do.
-    var rng = random.stream(settings.seed, band)
-    source = match settings.carrier {
-      :noise => carrier.noise(band_filter, size, edit rng)
-      :tone => carrier.tone(layout.band(band).center_hz / layout.sample_rate_hz, size, edit rng)
+    invariant every at, sample in mix {
+      identical(sample, hearing.heard(carriers, activity, rules_of(settings), framing, at, band))
     }
 
+    invariant every at, sample in mix {
+      first = at / framing.frame_size * filters.size
+      sample == 0.0 or any lower in 0..band { activity[first + lower].drive != 0.0 }
+    }
+
+    // Each band has a generator of its own, so its carrier is the same whatever the others do.
+    rng = random.stream(settings.seed, band)
+    center = layout.band(band).center_hz / layout.sample_rate_hz
+    source = carrier.make(settings.carrier, band_filter, center, size, rng)
     drives = List.filled_by(framing.count(), frame => activity[frame * filters.size + band].drive)
+    prove identical(source, carriers[band])
+    spec channels = hearing.channels_of(activity, filters.size, framing, band)
+    prove identical(drives, channels.map(channel => channel.drive))
+    prove every frame, channel in channels {
+      hearing.may_be_heard(channel, band, rules_of(settings)) or channel.drive == 0.0
+    } by {
+      prove identical(channel, activity[frame * filters.size..(frame + 1) * filters.size][band])
+    }
+
     envelope.add_shaped(edit mix, source, drives, framing)
   }
 

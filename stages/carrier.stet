@@ -10,6 +10,23 @@ pub type Carrier =
   // A sine at the band's center, whose starting phase comes from the seed.
   | tone
 
+// Returns one band's carrier. Noise comes through the filter, and a tone has the given frequency.
+pub fn make(
+  kind: Carrier,
+  filter: Filter,
+  cycles_per_sample: F64,
+  size: Size,
+  start: random.Rng,
+) -> List<F64> {
+  claim result.size == size
+
+  var rng = copy start
+  match kind {
+    :noise => noise(filter, size, edit rng)
+    :tone => tone(cycles_per_sample, size, edit rng)
+  }
+}
+
 // Returns noise in the filter's band, with an RMS level of 1.
 pub fn noise(filter: Filter, size: Size, edit rng: random.Rng) -> List<F64> {
   claim result.size == size

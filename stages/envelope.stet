@@ -5,7 +5,11 @@ pub type FrameSize = Int where it >= 1
 // Cuts a signal into frames of frame_size samples. The last one may be shorter.
 pub data Framing { sample_count: Size, frame_size: FrameSize }
 
-pub fn Framing.count(self) -> Size { @sample_count.ceil_div(@frame_size) }
+pub fn Framing.count(self) -> Size {
+  claim (result - 1) * @frame_size < @sample_count <= result * @frame_size
+
+  @sample_count.ceil_div(@frame_size)
+}
 
 // Returns the position of a frame's first sample, and the one just past its last.
 fn Framing.bounds(self, frame: Int) -> (Size, Size) {
@@ -58,7 +62,20 @@ pub fn add_shaped(edit mix: [F64], carrier: [F64], levels: [F64], framing: Frami
     if levels[at / framing.frame_size] == 0.0 { identical(sample, (old mix)[at]) }
   }
 
+  claim every at, sample in mix {
+    identical(sample, with_shaped((old mix)[at], carrier[at], levels, framing, at))
+  }
+
   for frame, level in levels {
+    invariant every at, sample in mix {
+      before = (old mix)[at]
+      is_done = at / framing.frame_size < frame
+      identical(
+        sample,
+        if is_done { with_shaped(before, carrier[at], levels, framing, at) } else { before },
+      )
+    }
+
     if level == 0.0 { continue }
 
     // There's silence before the first frame and after the last.
@@ -69,8 +86,30 @@ pub fn add_shaped(edit mix: [F64], carrier: [F64], levels: [F64], framing: Frami
   }
 }
 
+// The mix's sample at `at`, once a carrier's sample has been added to it at its frame's level.
+pub spec fn with_shaped(sample: F64, source: F64, levels: [F64], framing: Framing, at: Int) -> F64 {
+  frame = at / framing.frame_size
+  level = levels.get(frame) else 0.0
+  if level == 0.0 { return sample }
+
+  start = frame * framing.frame_size
+  opening = (level * (levels.get(frame - 1) else 0.0)).sqrt()
+  closing = (level * (levels.get(frame + 1) else 0.0)).sqrt()
+  size = min(framing.frame_size, framing.sample_count - start)
+  sample + source * faded(opening, level, closing, at - start, size)
+}
+
+spec fn faded(opening: F64, middle: F64, closing: F64, at: Int, size: Int) -> F64 {
+  position = F64(2 * at + 1 - size) / F64(size)
+  middle + ((if position < 0.0 { opening } else { closing }) - middle) * position.abs()
+}
+
 fn add_frame(edit mix: [F64], carrier: [F64], opening: F64, middle: F64, closing: F64) {
   require carrier.size == mix.size
+
+  claim every at, sample in mix {
+    identical(sample, (old mix)[at] + carrier[at] * faded(opening, middle, closing, at, mix.size))
+  }
 
   for at, source in carrier {
     // This runs from -1 at the frame's opening edge to 1 at its closing edge.

@@ -24,12 +24,23 @@ pub fn match_to(recording: [F32], mix: [F64]) -> Matched fails Problem {
     every sample in result.samples { -1.0 <= sample <= 1.0 }
   }
 
-  wanted_energy = math.sum_of(recording, sample => F64(sample) * F64(sample))
-  if wanted_energy == 0.0 {
+  // Every sample is the mix's, times the one gain that's reported.
+  claim if succeeds {
+    every at, sample in result.samples {
+      sample == if has_sound(recording) { F32(mix[at] * result.report.gain) } else { 0.0 }
+    }
+  }
+
+  claim if succeeds {
+    every at, sample in result.samples { sample == 0.0 or mix[at] != 0.0 }
+  }
+
+  if recording.all(sample => sample == 0.0) {
     silence = List.filled(recording.size, F32(0))
     return Matched { samples: silence, report: Report { level: 0.0, gain: 1.0, peak: 0.0 } }
   }
 
+  wanted_energy = math.sum_of(recording, sample => F64(sample) * F64(sample))
   energy = math.dot(mix, mix)
   if energy == 0.0 { fail :silent_stimulus }
   gain = wanted_energy.sqrt() / energy.sqrt()
@@ -43,4 +54,8 @@ pub fn match_to(recording: [F32], mix: [F64]) -> Matched fails Problem {
 
   level = (wanted_energy / F64(recording.size)).sqrt()
   Matched { samples, report: Report { level, gain, peak: F64(F32(peak)) } }
+}
+
+pub spec fn has_sound(recording: [F32]) -> Bool {
+  any sample in recording { sample != 0.0 }
 }
