@@ -37,3 +37,11 @@ spec fn layout_has(reason: Problem, layout: Layout) -> Bool {
     else => false
   }
 }
+
+// Whether this problem is really there in the sound that good arguments make.
+spec fn sound_has(reason: Problem, recording: [F32], settings: Settings) -> Bool {
+  filters = design_filters(settings.layout) catch _ { return false }
+  framing = framing_for(recording.size, settings.frame_size) catch _ { return false }
+  activity = analysis.analyze(recording, filters, framing, rules_of(settings))
+  level.mix_has(reason, recording, synthesize(activity, filters, framing, settings))
+}

@@ -100,10 +100,10 @@ export fn vocode(
     }
   }
 
-  // A refusal names a problem that the input really has, unless it's about the level.
+  // A refusal names a problem that's really there, in the input or in the sound that it makes.
   claim if fails reason {
     input_has(reason, recording, settings, stimulus.size, activity.size)
-      or reason is :silent_stimulus | :would_clip(_)
+      or sound_has(reason, recording, settings)
   }
 
   // Bad input is always refused as such.

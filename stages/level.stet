@@ -35,27 +35,84 @@ pub fn match_to(recording: [F32], mix: [F64]) -> Matched fails Problem {
     every at, sample in result.samples { sample == 0.0 or mix[at] != 0.0 }
   }
 
+  claim if succeeds and has_sound(recording) {
+    identical(result.report.gain, gain_for(recording, mix))
+  }
+
+  claim if fails reason { mix_has(reason, recording, mix) }
+
   if recording.all(sample => sample == 0.0) {
     silence = List.filled(recording.size, F32(0))
     return Matched { samples: silence, report: Report { level: 0.0, gain: 1.0, peak: 0.0 } }
   }
 
-  wanted_energy = math.sum_of(recording, sample => F64(sample) * F64(sample))
-  energy = math.dot(mix, mix)
+  wanted_energy = recording_energy(recording)
+  energy = mix_energy(mix)
   if energy == 0.0 { fail :silent_stimulus }
   gain = wanted_energy.sqrt() / energy.sqrt()
 
   var peak = 0.0
-  for sample in mix { peak = max(peak, (sample * gain).abs()) }
+  for at, sample in mix {
+    invariant is_peak(peak, mix[..at], gain)
+
+    peak = max(peak, (sample * gain).abs())
+  }
 
   // The test is on the rounded samples, so that one which rounds to exactly full scale is allowed.
   samples = mix.map(sample => F32(sample * gain))
   if not samples.all(sample => -1.0 <= sample <= 1.0) { fail :would_clip(peak) }
 
+  prove every at, sample in samples { sample == 0.0 or mix[at] != 0.0 } by {
+    zero_stays_zero(mix[at], gain)
+  }
+
   level = (wanted_energy / F64(recording.size)).sqrt()
   Matched { samples, report: Report { level, gain, peak: F64(F32(peak)) } }
 }
 
+fn recording_energy(recording: [F32]) -> F64 {
+  math.sum_of(recording, sample => F64(sample) * F64(sample))
+}
+
+fn mix_energy(mix: [F64]) -> F64 { math.dot(mix, mix) }
+
 pub spec fn has_sound(recording: [F32]) -> Bool {
   any sample in recording { sample != 0.0 }
+}
+
+// The gain that gives the mix as much energy as the recording has.
+spec fn gain_for(recording: [F32], mix: [F64]) -> F64 {
+  recording_energy(recording).sqrt() / mix_energy(mix).sqrt()
+}
+
+// Whether this problem really keeps the mix from being matched to the recording.
+pub spec fn mix_has(reason: Problem, recording: [F32], mix: [F64]) -> Bool {
+  gain = gain_for(recording, mix)
+  has_sound(recording) and match reason {
+    :silent_stimulus => mix_energy(mix) == 0.0
+    :would_clip(peak) => mix_energy(mix) != 0.0
+      and not peak <= 1.0
+      and is_peak(peak, mix, gain)
+      and any sample in mix { not -1.0 <= F32(sample * gain) <= 1.0 }
+    else => false
+  }
+}
+
+// Whether this is the size of the largest sample after the gain. A NaN is larger than any number.
+spec fn is_peak(peak: F64, mix: [F64], gain: F64) -> Bool {
+  if peak.is_nan() {
+    return any sample in mix { (sample * gain).is_nan() }
+  }
+
+  (peak == 0.0 or any sample in mix { (sample * gain).abs() == peak })
+    and every sample in mix { (sample * gain).abs() <= peak }
+}
+
+// Only an endless gain could make something of silence, and that gives a NaN, which is refused.
+proof fn zero_stays_zero(sample: F64, gain: F64) {
+  claim if sample == 0.0 and F32(sample * gain) <= 1.0 { F32(sample * gain) == 0.0 }
+
+  prove if sample == 0.0 { sample * gain == 0.0 or (sample * gain).is_nan() }
+  prove if sample * gain == 0.0 { F32(sample * gain) == 0.0 }
+  prove if (sample * gain).is_nan() { F32(sample * gain).is_nan() }
 }
