@@ -159,7 +159,6 @@ export fn explain(refusal: Problem) -> Text { "{refusal}" }
 
 fn design_filters(layout: Layout) -> List<Filter> fails Problem {
   claim if succeeds { result.size == layout.band_count >= 1 }
-
   claim if fails reason { layout_has(reason, layout) }
   claim if succeeds {
     every reason: Problem { not layout_has(reason, layout) }
@@ -230,6 +229,7 @@ fn synthesize(
   layout = settings.layout
   var mix = List.filled(size, 0.0)
   for band, band_filter in filters {
+    // The mix holds the bands below this one, and nothing else.
     invariant every at, sample in mix {
       identical(sample, hearing.heard(carriers, activity, rules_of(settings), framing, at, band))
     }
@@ -244,6 +244,8 @@ fn synthesize(
     center = layout.band(band).center_hz / layout.sample_rate_hz
     source = carrier.make(settings.carrier, band_filter, center, size, rng)
     drives = List.filled_by(framing.count(), frame => activity[frame * filters.size + band].drive)
+
+    // add_shaped passes over the frames with no drive, and a band that can't be heard has none.
     prove identical(source, carriers[band])
     spec channels = hearing.channels_of(activity, filters.size, framing, band)
     prove identical(drives, channels.map(channel => channel.drive))

@@ -26,8 +26,6 @@ pub fn analyze(
 
   var activity = List<Channel>()
   for frame in 0..framing.count() {
-    invariant follows_rules(activity, frame, filters.size, rules)
-
     activity.append(decide_frame(envelopes.map(levels => levels[frame]), rules))
   }
 

@@ -113,6 +113,4 @@ proof fn zero_stays_zero(sample: F64, gain: F64) {
   claim if sample == 0.0 and F32(sample * gain) <= 1.0 { F32(sample * gain) == 0.0 }
 
   prove if sample == 0.0 { sample * gain == 0.0 or (sample * gain).is_nan() }
-  prove if sample * gain == 0.0 { F32(sample * gain) == 0.0 }
-  prove if (sample * gain).is_nan() { F32(sample * gain).is_nan() }
 }

@@ -21,10 +21,6 @@ pub fn spread(levels: [F64], db_per_band: F64) -> List<F64> {
   var from_below = 0.0
   for band, level in levels {
     invariant identical(from_below, leak_from_below(levels, leak, band))
-    invariant every at, power in powers {
-      own = levels[at] * levels[at]
-      identical(power, if at < band { own + leak_from_below(levels, leak, at) } else { own })
-    }
 
     powers[band] += from_below
     from_below = (from_below + level * level) * leak
