@@ -68,6 +68,13 @@ export fn vocode(
     )
   }
 
+  // The envelopes that it chose by don't depend on the seed, the carrier or the rules.
+  claim if succeeds {
+    framing = Framing { sample_count: recording.size, frame_size: settings.frame_size }
+    measured = analysis.measure_bands(recording, design_filters(settings.layout), framing)
+    analysis.has_envelopes(activity, framing.count(), measured)
+  }
+
   // The stimulus is one gain times the channels that may be heard, and has nothing else in it.
   claim if succeeds {
     framing = Framing { sample_count: recording.size, frame_size: settings.frame_size }
@@ -159,6 +166,13 @@ export fn explain(refusal: Problem) -> Text { "{refusal}" }
 
 fn design_filters(layout: Layout) -> List<Filter> fails Problem {
   claim if succeeds { result.size == layout.band_count >= 1 }
+  claim if succeeds {
+    every index, made in result {
+      Filter.design(layout.band(index), layout.sample_rate_hz) is some(wanted)
+        and identical(made, wanted)
+    }
+  }
+
   claim if fails reason { layout_has(reason, layout) }
   claim if succeeds {
     every reason: Problem { not layout_has(reason, layout) }

@@ -18,22 +18,35 @@ pub fn analyze(
   require recording.size == framing.sample_count
 
   claim follows_rules(result, framing.count(), filters.size, rules)
+  claim has_envelopes(result, framing.count(), measure_bands(recording, filters, framing))
 
-  // Bands are filtered one at a time, so that only their envelopes have to be held together.
-  envelopes = filters.map(
-    filter => envelope.measure(filter.apply(recording.map(sample => F64(sample))), framing)
-  )
-
+  envelopes = measure_bands(recording, filters, framing)
   var activity = List<Channel>()
   for frame in 0..framing.count() {
+    invariant follows_rules(activity, frame, filters.size, rules)
+    invariant has_envelopes(activity, frame, envelopes)
+
     activity.append(decide_frame(envelopes.map(levels => levels[frame]), rules))
   }
 
   activity
 }
 
+// Returns each band's envelope, as a level for each frame.
+pub fn measure_bands(recording: [F32], filters: [Filter], framing: Framing) -> List<List<F64>> {
+  require recording.size == framing.sample_count
+
+  claim result.size == filters.size and every levels in result { levels.size == framing.count() }
+
+  // Bands are filtered one at a time, so that only their envelopes have to be held together.
+  filters.map(
+    filter => envelope.measure(filter.apply(recording.map(sample => F64(sample))), framing)
+  )
+}
+
 fn decide_frame(envelopes: [F64], rules: Rules) -> List<Channel> {
   claim result.size == envelopes.size and frame_follows_rules(result, rules)
+  claim every band, channel in result { identical(channel.envelope, envelopes[band]) }
 
   var frame = List.filled_by(envelopes.size, band => Channel {
     envelope: envelopes[band],
@@ -50,6 +63,16 @@ fn decide_frame(envelopes: [F64], rules: Rules) -> List<Channel> {
   }
 
   frame
+}
+
+// Each channel reports its own band's level in its own frame, even if it's disabled.
+pub spec fn has_envelopes(activity: [Channel], frames: Int, envelopes: [List<F64>]) -> Bool {
+  activity.size == frames * envelopes.size and every frame in 0..frames {
+    every band, levels in envelopes {
+      frame < levels.size
+        and identical(activity[frame * envelopes.size + band].envelope, levels[frame])
+    }
+  }
 }
 
 pub spec fn follows_rules(activity: [Channel], frames: Int, bands: Int, rules: Rules) -> Bool {
