@@ -15,6 +15,27 @@ test "a band that can't be filtered is named" {
   expect list_bands(Layout { ..octaves, band_count: Int.max_value() }) fails :unusable_band(0)
 }
 
+test "the narrowest band at 48 kHz is about 0.12 Hz wide" {
+  layout = Layout { ..octaves, sample_rate_hz: 48_000.0, low_hz: 1000.0, band_count: 1 }
+  expect list_bands(Layout { ..layout, high_hz: 1000.125 }) succeeds
+  expect list_bands(Layout { ..layout, high_hz: 1000.11 }) fails :unusable_band(0)
+}
+
+test explain {
+  :bad_frequency_range => "the bands must lie above 0 Hz and below half the sample rate"
+  :bad_band_count      => "there must be at least one band"
+  :unusable_band(3)    => "band 3 is too narrow, or too near 0 Hz or half the sample rate"
+  :bad_frame_size      => "a frame must have at least one sample"
+  :bad_keep            => "the number of channels to keep can't be negative"
+  :no_such_band(-1)    => "there's no band -1 to disable"
+  :bad_smear           => "smearing must fall by 0 or more decibels a band"
+  :wrong_stimulus_size => "the stimulus buffer must be the size of the recording"
+  :wrong_activity_size => "the activity buffer must have a channel for each band of each frame"
+  :bad_sample(7)       => "sample 7 of the recording isn't a finite number"
+  :silent_stimulus     => "the kept channels are silent, so they can't match the recording's level"
+  :would_clip(1.25)    => "matching the level would clip, at 1.250 of full scale"
+}
+
 const keep_two = Settings { layout: octaves, frame_size: 80, keep: 2, seed: 1 }
 const stale_channel = Channel { envelope: 9.0, is_enabled: false, is_kept: true, drive: 9.0 }
 
@@ -127,6 +148,21 @@ test "the stimulus has the recording's level, however many channels are kept" {
   expect made.report.level.is_near(rms(sweep(0.1)), 1e-12)
 }
 
+test "there's no limit on the gain, however little the enabled bands hold" {
+  scale = each(1.0, 1e-30)
+  settings = Settings { ..keep_two, disabled: [0, 1, 2], carrier: each(Carrier.all) }
+
+  // A smooth burst at 280 Hz has almost nothing above 1,600 Hz.
+  recording = List.filled_by(
+    800,
+    at => F32(0.01 * scale * (-(F64(at - 400) / 60.0).powi(2)).exp() * (0.22 * F64(at)).sin()),
+  )
+  made = run(recording, settings)
+  expect made.report.gain > 1e6
+  expect (rms(made.stimulus) / rms(recording) - 1.0).abs() < 1e-7
+  expect (made.report.level / rms(recording) - 1.0).abs() < 1e-12
+}
+
 test "a seed repeats its stimulus, and another seed changes the sound but not the activity" {
   settings = Settings { ..keep_two, carrier: each(Carrier.all) }
   first = run(sweep(0.1), settings)
@@ -165,6 +201,7 @@ test "a stimulus with no channels can't be matched" {
 test "a silent or empty recording gives a silent or empty stimulus" {
   silence = List.filled(each(0, 1, 100), F32(0))
   expect run(silence, keep_two).stimulus == silence
+  expect run(silence, keep_two).report == Report { level: 0.0, gain: 1.0, peak: 0.0 }
 }
 
 test "bad settings, buffers and samples are refused" {
@@ -280,6 +317,8 @@ test "any finite recording is matched, or refused for a true reason" (
   level = made.report.level
   if not recording.is_empty() {
     expect (rms(made.stimulus) - level).abs() <= 1e-7 * level + 1.5e-45
+    expect (rms(recording.map(sample => F32(sample))) - level).abs() <= 1e-12 * level
+    expect made.stimulus.map(sample => F64(sample).abs()).max() == made.report.peak
   }
 }
 

@@ -25,6 +25,13 @@ test "noise is as strong at its ends as anywhere else" {
   expect 0.8 < power(firsts) < 1.2 and 0.8 < power(lasts) < 1.2
 }
 
+// A listener can hear noise that loops, though its level and spectrum are right.
+test "noise doesn't repeat itself" {
+  var rng = random.new(1)
+  samples = noise(filter_for(1000.0, 1400.0), 200_000, edit rng).sorted_by(sample => sample)
+  for at in 1..samples.size { expect samples[at] - samples[at - 1] > 1e-13 }
+}
+
 test "a tone doesn't drift from the true sine" {
   var rng = random.new(each(0, 1)), same_rng = copy rng
   phase = tau * same_rng.float()

@@ -189,6 +189,17 @@ class MakeStimulusTest(unittest.TestCase):
         self.recording.write_bytes(riff(format_chunk(extra=bytes(2)), notes, chunk(b"data", SPEECH.tobytes()), notes))
         self.assertEqual(self.make(), expected)
 
+    @unittest.skipUnless(pathlib.Path("/dev/full").exists(), "it needs a device that's always full")
+    def test_a_full_disk_is_reported(self):
+        # A short output only fails when it's closed, and a long one before that.
+        for size in [100, len(SPEECH)]:
+            write_wav(self.recording, SPEECH[:size])
+            for outputs in [["/dev/full", self.activity], [self.stimulus, "/dev/full"]]:
+                self.paths[1:] = outputs
+                done = self.call("")
+                self.assertEqual((done.returncode, done.stdout), (1, ""))
+                self.assertIn("/dev/full", done.stderr)
+
     def test_a_long_recording_that_is_mostly_silence(self):
         recording = SPEECH * 45 + array.array("h", [0]) * (48_000 * 90)
         write_wav(self.recording, recording, rate=48_000)
