@@ -57,9 +57,9 @@ static vocoder_ReportOrProblem run(Trial *trial) {
                         (vocoder_MutableChannelSlice){trial->activity, CHANNELS});
 }
 
-static uint64_t hash_of(const float *stimulus) {
+static uint64_t hash_of(const float *stimulus, size_t size) {
   uint64_t hash = 0;
-  for (int at = 0; at < SAMPLES; at++) {
+  for (size_t at = 0; at < size; at++) {
     uint32_t bits;
     memcpy(&bits, &stimulus[at], sizeof bits);
     hash = hash * 1000003 + bits;
@@ -71,15 +71,16 @@ static uint64_t stimulus_hash(vocoder_Carrier carrier) {
   Trial trial;
   prepare(&trial, carrier);
   CHECK(run(&trial).kind == vocoder_ReportOrProblem_ok);
-  return hash_of(trial.stimulus);
+  return hash_of(trial.stimulus, SAMPLES);
 }
 
-// The same as study_hash in vocoder.tests.
-static uint64_t study_hash(vocoder_Spacing spacing, int band_count, int keep, vocoder_Carrier carrier) {
-  enum { FRAMES = 7, MOST_BANDS = 22 };
-  float recording[SAMPLES], stimulus[SAMPLES];
-  vocoder_Channel activity[FRAMES * MOST_BANDS];
-  for (int at = 0; at < SAMPLES; at++) recording[at] = ((at + at * at / 64) % 50 - 25) / 1024.0f;
+enum { TEN_SECONDS = 160000 };
+
+// With a size of SAMPLES, this is the same as study_hash in vocoder.tests.
+static uint64_t study_hash(size_t size, vocoder_Spacing spacing, int band_count, int keep, vocoder_Carrier carrier) {
+  static float recording[TEN_SECONDS], stimulus[TEN_SECONDS];
+  static vocoder_Channel activity[TEN_SECONDS / 128 * 22];
+  for (size_t at = 0; at < size; at++) recording[at] = ((int)((at + at * at / 64) % 50) - 25) / 1024.0f;
   vocoder_Settings settings = {
       .layout = {.sample_rate_hz = 16000, .low_hz = 100, .high_hz = 7000, .band_count = band_count, .spacing = spacing},
       .frame_size = 128,
@@ -89,19 +90,24 @@ static uint64_t study_hash(vocoder_Spacing spacing, int band_count, int keep, vo
   };
 
   vocoder_ReportOrProblem result =
-      vocoder_vocode((vocoder_F32Slice){recording, SAMPLES}, &settings, (vocoder_MutableF32Slice){stimulus, SAMPLES},
-                     (vocoder_MutableChannelSlice){activity, FRAMES * band_count});
+      vocoder_vocode((vocoder_F32Slice){recording, size}, &settings, (vocoder_MutableF32Slice){stimulus, size},
+                     (vocoder_MutableChannelSlice){activity, (size + 127) / 128 * band_count});
   CHECK(result.kind == vocoder_ReportOrProblem_ok);
-  return hash_of(stimulus);
+  return hash_of(stimulus, size);
 }
 
 static void test_a_studys_conditions_give_the_known_samples(void) {
-  CHECK(study_hash(vocoder_Spacing_greenwood, 22, 22, vocoder_Carrier_noise) == 5479656767314721196u);
-  CHECK(study_hash(vocoder_Spacing_greenwood, 8, 8, vocoder_Carrier_tone) == 3925164598388909047u);
-  CHECK(study_hash(vocoder_Spacing_erb, 16, 8, vocoder_Carrier_noise) == 4533183549092621782u);
-  CHECK(study_hash(vocoder_Spacing_erb, 22, 22, vocoder_Carrier_tone) == 13725450787610156020u);
-  CHECK(study_hash(vocoder_Spacing_linear, 8, 4, vocoder_Carrier_noise) == 11195244738230280594u);
-  CHECK(study_hash(vocoder_Spacing_linear, 12, 1, vocoder_Carrier_tone) == 4043945211229207859u);
+  CHECK(study_hash(SAMPLES, vocoder_Spacing_greenwood, 22, 22, vocoder_Carrier_noise) == 5479656767314721196u);
+  CHECK(study_hash(SAMPLES, vocoder_Spacing_greenwood, 8, 8, vocoder_Carrier_tone) == 3925164598388909047u);
+  CHECK(study_hash(SAMPLES, vocoder_Spacing_erb, 16, 8, vocoder_Carrier_noise) == 4533183549092621782u);
+  CHECK(study_hash(SAMPLES, vocoder_Spacing_erb, 22, 22, vocoder_Carrier_tone) == 13725450787610156020u);
+  CHECK(study_hash(SAMPLES, vocoder_Spacing_linear, 8, 4, vocoder_Carrier_noise) == 11195244738230280594u);
+  CHECK(study_hash(SAMPLES, vocoder_Spacing_linear, 12, 1, vocoder_Carrier_tone) == 4043945211229207859u);
+}
+
+static void test_a_long_recording_gives_the_known_samples(void) {
+  CHECK(study_hash(TEN_SECONDS, vocoder_Spacing_greenwood, 22, 8, vocoder_Carrier_noise) == 803368578959375228u);
+  CHECK(study_hash(TEN_SECONDS, vocoder_Spacing_erb, 16, 8, vocoder_Carrier_tone) == 12866974995799222243u);
 }
 
 static void test_a_seed_gives_the_known_samples(void) {
@@ -185,6 +191,7 @@ static void test_a_problem_is_explained(void) {
 int main(void) {
   test_a_seed_gives_the_known_samples();
   test_a_studys_conditions_give_the_known_samples();
+  test_a_long_recording_gives_the_known_samples();
   test_the_callers_rounding_mode_changes_nothing();
   test_threads_leave_each_other_alone();
   test_activity_is_written_frame_by_frame();
