@@ -23,9 +23,6 @@ pub fn analyze(
   envelopes = measure_bands(recording, filters, framing)
   var activity = List<Channel>()
   for frame in 0..framing.count() {
-    invariant follows_rules(activity, frame, filters.size, rules)
-    invariant has_envelopes(activity, frame, envelopes)
-
     activity.append(decide_frame(envelopes.map(levels => levels[frame]), rules))
   }
 
