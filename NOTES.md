@@ -21,8 +21,9 @@
 - A frame keeps its full number of channels even in silence, where the lowest enabled ones win the tie.
 - Asking to keep more channels than are enabled keeps all the enabled ones.
 - A band may be listed as disabled twice. Its envelope is still measured and reported.
-- The seed changes only the carriers, and never the activity. A band's carrier doesn't depend on which
-  channels are kept, disabled or smeared, so conditions with one seed share their noise.
+- The seed changes only the carriers, and never the activity. Each band has a noise of its own. A band's
+  carrier doesn't depend on which channels are kept, disabled or smeared, so conditions with one seed
+  share their noise.
 - A silent or empty recording gives a silent or empty stimulus, with a gain of 1. A recording with sound
   is refused if no channel can play.
 - There's no limit on the gain. If the enabled bands hold almost nothing, that's still raised to the

@@ -82,16 +82,43 @@ With 22 noise bands at 48 kHz, a 3 s sentence took 0.1 s on one core, and ten mi
 
 ## What's proved, and what's tested
 **Proved,** of every call of `vocoder_vocode` that returns:
-- In the activity that it writes, each frame keeps as many channels as were asked for, or all the
-  enabled ones if there are fewer. They're the enabled channels with the highest envelopes, and a tie
-  goes to the lower band. Measuring the envelopes is only tested.
-- A disabled channel's drive is zero. Without smearing, so is a dropped channel's, and a kept
-  channel's is its envelope. Turning the drives into sound is only tested.
-- A refused call leaves the stimulus and the activity as they were.
+- **The choice.** Each frame keeps as many channels as were asked for, or all the enabled ones if there
+  are fewer. They're the enabled channels with the highest envelopes, and a tie goes to the lower band.
+  Each envelope is the one that was measured for that band and frame, whatever the seed, the carrier
+  and the channels that are kept, disabled or smeared. Measuring it is only tested.
+- **The drives.** A disabled channel's drive is zero. Without smearing, so is a dropped channel's, and a
+  kept channel's is its envelope. With smearing, an enabled channel's power is what reaches it from the
+  kept channels alone, by a formula that follows the code's arithmetic. That this falls by the decibels
+  that were asked for, and never weakens a kept channel, is only tested.
+- **What's heard.** Each sample is the report's gain times a sum of carriers, each shaped by its own
+  band's drives. A disabled band is never in that sum, and without smearing nor is one that the sample's
+  frame dropped. A frame with no drive is exactly silent, and so is the stimulus of a silent recording.
+  This is about which carriers play: a neighbor's noise still has skirts that reach into a silent band.
+- **The carriers.** A band's carrier is made from its own filter, its listed center, and the seed's
+  generator for that band. So conditions with the same layout, kind of carrier, seed and length share
+  their carriers. That what's made is noise in the band, or a sine at that center, is only tested.
+- **Refusals.** A refused call leaves the stimulus and the activity as they were, and its reason is true.
+  Bad settings, buffer sizes or samples are always refused as such. Good ones are refused only if the
+  recording has sound, and the mix has no energy or wouldn't fit in -1 to 1 at the matching gain. The
+  peak in that refusal is the mix's at that gain. Which bands are too narrow to filter, adding up the
+  energies, and that the mix holds no infinity or NaN, are only tested.
 
-**Checked on every call:** no sample outside -1 to 1 is written.
+It's also proved that `vocoder_frame_count` gives just enough frames, and that `vocoder_list_bands` gives
+one band for each that was asked for, or refuses a bad layout for a true reason. It isn't proved that a
+call never panics.
 
-**Only tested:** the band edges, filters, envelopes, smearing and carriers; that the level matches; that
-good input isn't refused; and the C caller. That a seed repeats every sample is tested against fixed
-hashes, on several threads and in another rounding mode, and the compiler checks that the library
-reads no clock, file or outside randomness. The tests use synthetic sounds, and no recorded speech.
+**Checked on every call:** no sample outside -1 to 1 is written, and no envelope that's chosen by is NaN.
+
+**Only tested,** besides what's named above:
+- The bands' frequencies and filters, against their published formulas. Envelopes and stimuli of up to
+  32 bands are compared with the plain vocoder in plain.tests.
+- That the gain brings the stimulus to the recording's level, to a part in ten million unless its samples
+  are near the smallest float, and the report's level and peak. A recording with sound is refused if no
+  channel can play.
+- That a seed repeats every sample: against fixed hashes for up to 22 bands and ten seconds, on several
+  threads, and in another rounding mode. The compiler checks that the library reads no clock, file or
+  outside randomness.
+- The C caller. For each option, its files are compared exactly with a direct call of the library. It
+  rounds to 16 bits after the level is matched, so a recording only a few steps loud loses that match.
+
+The tests use synthetic sounds, and no recorded speech.
