@@ -198,6 +198,12 @@ test "a stimulus with no channels can't be matched" {
   expect refusal(sweep(0.1), Settings { ..keep_two, disabled: [3, 2, 1, 0] }) == :silent_stimulus
 }
 
+test "a stimulus that would round away to silence is refused" {
+  var click = List.filled(800, F32(0))
+  click[400] = F32(0).nextafter(1.0)
+  _ = refusal(click, Settings { ..keep_two, frame_size: 800 }, channels: 4)
+}
+
 test "a silent or empty recording gives a silent or empty stimulus" {
   silence = List.filled(each(0, 1, 100), F32(0))
   expect run(silence, keep_two).stimulus == silence
