@@ -59,6 +59,9 @@ export fn vocode(
     every sample in stimulus { -1.0 <= sample <= 1.0 }
   }
 
+  // It's the samples as they're written, after rounding, that have the recording's level.
+  claim if succeeds and level.has_sound(recording) { level.is_as_loud(stimulus, recording) }
+
   claim if succeeds {
     analysis.follows_rules(
       activity,

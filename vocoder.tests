@@ -303,6 +303,19 @@ test "a quiet recording is matched whenever a channel can play" (
   }
 }
 
+test "a recording is never accepted at the wrong level, however quiet it is" (
+  steps: List<i8>,
+  halvings: u8,
+  condition: Condition,
+) {
+  // These run from below full scale down past the smallest F32, which is 2^-149.
+  recording = steps.map(step => F32(F64(step) * F64(0.5).powi(12 + Int(halvings) * 5 / 8)))
+  made = run(recording, condition.settings()) catch _ { return }
+  if not steps.is_empty() {
+    expect (rms(made.stimulus) - rms(recording)).abs() <= 1e-6 * rms(recording)
+  }
+}
+
 test "any finite recording is matched, or refused for a true reason" (
   recording: List<Sample>,
   condition: Condition,

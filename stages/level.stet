@@ -24,6 +24,8 @@ pub fn match_to(recording: [F32], mix: [F64]) -> Matched fails Problem {
     every sample in result.samples { -1.0 <= sample <= 1.0 }
   }
 
+  claim if succeeds and has_sound(recording) { is_as_loud(result.samples, recording) }
+
   // Every sample is the mix's, times the one gain that's reported.
   claim if succeeds {
     every at, sample in result.samples {
@@ -78,6 +80,11 @@ fn mix_energy(mix: [F64]) -> F64 { math.dot(mix, mix) }
 
 pub spec fn has_sound(recording: [F32]) -> Bool {
   any sample in recording { sample != 0.0 }
+}
+
+// Whether two sounds of one length have the same RMS level, to a part in a million.
+pub spec fn is_as_loud(stimulus: [F32], recording: [F32]) -> Bool {
+  0.999_999 <= (recording_energy(stimulus) / recording_energy(recording)).sqrt() <= 1.000_001
 }
 
 // The gain that gives the mix as much energy as the recording has.
