@@ -26,6 +26,8 @@
   share their noise.
 - A silent or empty recording gives a silent or empty stimulus, with a gain of 1. A recording with sound
   is refused if no channel can play.
+- A recording so near the smallest float that rounding would move its stimulus's level by a part in a
+  million is refused as too quiet. That only happens at an RMS level under 1e-38.
 - There's no limit on the gain. If the enabled bands hold almost nothing, that's still raised to the
   recording's level, and the report's gain shows it.
 - A sample of exactly -1 or 1 isn't clipping, and peaks between samples aren't looked for. The recording

@@ -99,15 +99,17 @@ With 22 noise bands at 48 kHz, a 3 s sentence took 0.1 s on one core, and ten mi
   their carriers. That what's made is noise in the band, or a sine at that center, is only tested.
 - **Refusals.** A refused call leaves the stimulus and the activity as they were, and its reason is true.
   Bad settings, buffer sizes or samples are always refused as such. Good ones are refused only if the
-  recording has sound, and the mix has no energy or wouldn't fit in -1 to 1 at the matching gain. The
-  peak in that refusal is the mix's at that gain. Which bands are too narrow to filter, adding up the
-  energies, and that the mix holds no infinity or NaN, are only tested.
+  recording has sound, and the mix has no energy or at the matching gain wouldn't fit in -1 to 1 or
+  would lose its level in rounding. A clipping refusal's peak is the mix's at that gain. Which bands
+  are too narrow to filter, adding up the energies, that the mix holds no infinity or NaN, and that
+  rounding only loses a level under 1e-38, are only tested.
 
 It's also proved that `vocoder_frame_count` gives just enough frames, and that `vocoder_list_bands` gives
 one band for each that was asked for, or refuses a bad layout for a true reason. It isn't proved that a
 call never panics.
 
-**Checked on every call:** no sample outside -1 to 1 is written, and no envelope that's chosen by is NaN.
+**Checked on every call:** the samples that are written lie in -1 to 1, and have the recording's level to
+a part in a million. No envelope that's chosen by is NaN.
 
 **Only tested,** besides what's named above:
 - The bands' frequencies and filters, against their published formulas. Envelopes and stimuli of up to

@@ -25,6 +25,9 @@ pub type Problem =
   // At the recording's level the stimulus would have this peak, which is over 1. Dividing the
   // recording by a little more than that makes it fit.
   | would_clip(F64)
+  // The recording is so near the smallest float, with an RMS level under 1e-38, that the stimulus's
+  // samples can't hold its level.
+  | too_quiet
 
 Problem is Shown {
   fn text(self) -> Text {
@@ -41,6 +44,7 @@ Problem is Shown {
       :bad_sample(at) => "sample {at} of the recording isn't a finite number"
       :silent_stimulus => "the kept channels are silent, so they can't match the recording's level"
       :would_clip(peak) => "matching the level would clip, at {peak.to_fixed(3)} of full scale"
+      :too_quiet => "the recording is too quiet for a float's samples to match its level"
     }
   }
 }

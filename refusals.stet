@@ -23,7 +23,7 @@ spec fn input_has(
     :bad_sample(at) => 0 <= at < recording.size and not recording[at].is_finite()
 
     // These only show in the sound that's made.
-    :silent_stimulus | :would_clip(_) => false
+    :silent_stimulus | :would_clip(_) | :too_quiet => false
   }
 }
 

@@ -34,6 +34,7 @@ test explain {
   :bad_sample(7)       => "sample 7 of the recording isn't a finite number"
   :silent_stimulus     => "the kept channels are silent, so they can't match the recording's level"
   :would_clip(1.25)    => "matching the level would clip, at 1.250 of full scale"
+  :too_quiet           => "the recording is too quiet for a float's samples to match its level"
 }
 
 const keep_two = Settings { layout: octaves, frame_size: 80, keep: 2, seed: 1 }
@@ -201,7 +202,7 @@ test "a stimulus with no channels can't be matched" {
 test "a stimulus that would round away to silence is refused" {
   var click = List.filled(800, F32(0))
   click[400] = F32(0).nextafter(1.0)
-  _ = refusal(click, Settings { ..keep_two, frame_size: 800 }, channels: 4)
+  expect refusal(click, Settings { ..keep_two, frame_size: 800 }, channels: 4) == :too_quiet
 }
 
 test "a silent or empty recording gives a silent or empty stimulus" {
@@ -310,7 +311,11 @@ test "a recording is never accepted at the wrong level, however quiet it is" (
 ) {
   // These run from below full scale down past the smallest F32, which is 2^-149.
   recording = steps.map(step => F32(F64(step) * F64(0.5).powi(12 + Int(halvings) * 5 / 8)))
-  made = run(recording, condition.settings()) catch _ { return }
+  made = run(recording, condition.settings()) catch reason {
+    if reason is :too_quiet { expect rms(recording) < 1e-38 }
+    return
+  }
+
   if not steps.is_empty() {
     expect (rms(made.stimulus) - rms(recording)).abs() <= 1e-6 * rms(recording)
   }
@@ -326,6 +331,7 @@ test "any finite recording is matched, or refused for a true reason" (
       :would_clip(peak) => expect peak > 1.0 and peak.is_finite()
       :silent_stimulus =>
         expect settings.keep == 0 or Set.of(settings.disabled).size == condition.band_count
+      :too_quiet => expect rms(recording.map(sample => F32(sample))) < 1e-38
       else => panic("it was refused because {reason}")
     }
 

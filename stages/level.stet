@@ -48,7 +48,7 @@ pub fn match_to(recording: [F32], mix: [F64]) -> Matched fails Problem {
     return Matched { samples: silence, report: Report { level: 0.0, gain: 1.0, peak: 0.0 } }
   }
 
-  wanted_energy = recording_energy(recording)
+  wanted_energy = sound_energy(recording)
   energy = mix_energy(mix)
   if energy == 0.0 { fail :silent_stimulus }
   gain = wanted_energy.sqrt() / energy.sqrt()
@@ -64,6 +64,10 @@ pub fn match_to(recording: [F32], mix: [F64]) -> Matched fails Problem {
   samples = mix.map(sample => F32(sample * gain))
   if not samples.all(sample => -1.0 <= sample <= 1.0) { fail :would_clip(peak) }
 
+  // Near the smallest F32, rounding is coarse enough to change the level, or to leave only zeros.
+  level_ratio = (sound_energy(samples) / wanted_energy).sqrt()
+  if not 0.999_999 <= level_ratio <= 1.000_001 { fail :too_quiet }
+
   prove every at, sample in samples { sample == 0.0 or mix[at] != 0.0 } by {
     zero_stays_zero(mix[at], gain)
   }
@@ -72,9 +76,7 @@ pub fn match_to(recording: [F32], mix: [F64]) -> Matched fails Problem {
   Matched { samples, report: Report { level, gain, peak: F64(F32(peak)) } }
 }
 
-fn recording_energy(recording: [F32]) -> F64 {
-  math.sum_of(recording, sample => F64(sample) * F64(sample))
-}
+fn sound_energy(samples: [F32]) -> F64 { math.sum_of(samples, sample => F64(sample) * F64(sample)) }
 
 fn mix_energy(mix: [F64]) -> F64 { math.dot(mix, mix) }
 
@@ -84,12 +86,12 @@ pub spec fn has_sound(recording: [F32]) -> Bool {
 
 // Whether two sounds of one length have the same RMS level, to a part in a million.
 pub spec fn is_as_loud(stimulus: [F32], recording: [F32]) -> Bool {
-  0.999_999 <= (recording_energy(stimulus) / recording_energy(recording)).sqrt() <= 1.000_001
+  0.999_999 <= (sound_energy(stimulus) / sound_energy(recording)).sqrt() <= 1.000_001
 }
 
 // The gain that gives the mix as much energy as the recording has.
 spec fn gain_for(recording: [F32], mix: [F64]) -> F64 {
-  recording_energy(recording).sqrt() / mix_energy(mix).sqrt()
+  sound_energy(recording).sqrt() / mix_energy(mix).sqrt()
 }
 
 // Whether this problem really keeps the mix from being matched to the recording.
@@ -101,6 +103,7 @@ pub spec fn mix_has(reason: Problem, recording: [F32], mix: [F64]) -> Bool {
       and not peak <= 1.0
       and is_peak(peak, mix, gain)
       and any sample in mix { not -1.0 <= F32(sample * gain) <= 1.0 }
+    :too_quiet => not is_as_loud(mix.map(sample => F32(sample * gain)), recording)
     else => false
   }
 }
