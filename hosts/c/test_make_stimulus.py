@@ -163,6 +163,10 @@ class MakeStimulusTest(unittest.TestCase):
         write_wav(self.recording, array.array("h", [32767] * 16 + [-32767] * 16) * 100)
         self.assert_refused("", 1, "would clip")
 
+    def test_a_stimulus_that_would_round_away_to_silence_is_refused(self):
+        write_wav(self.recording, array.array("h", [1] + [0] * 100) * 300)
+        self.assert_refused("", 1, "too quiet")
+
     def test_bad_options_are_refused(self):
         self.assert_refused("--high 8000", 1, "below half the sample rate")
         self.assert_refused("--disable 16", 1, "no band 16")
