@@ -139,6 +139,19 @@ class MakeStimulusTest(unittest.TestCase):
             for options in ["", "--tones", "--keep 1", "--smear 6 --disable 3", "--bands 1 --low 50 --frame 77"]:
                 self.assert_same_level(self.make(f"--spacing {spacing} {options}"), SPEECH)
 
+    def test_a_written_stimulus_has_the_recordings_level_however_quiet_that_is(self):
+        for lowered_db in range(0, 84, 3):
+            recording = array.array("h", (round(x * 10 ** (-lowered_db / 20)) for x in SPEECH[:8000]))
+            write_wav(self.recording, recording)
+            for options in ["", "--tones --keep 1", "--smear 0", "--frame 8000"]:
+                with self.subTest(lowered_db=lowered_db, options=options):
+                    if self.call(options).returncode == 0:
+                        self.assertTrue(10**-0.005 <= rms(self.make(options)) / rms(recording) <= 10**0.005)
+                    else:
+                        # Rounding moves a sample by half a step at most, which is 0.1 dB of 44 steps.
+                        self.assertLess(rms(recording), 44)
+                        self.assert_refused(options, 1, "too quiet")
+
     def test_each_frame_keeps_its_strongest_enabled_channels(self):
         self.make("--keep 3 --disable 2 --disable 15")
         self.assertEqual(len(self.frames()), 250)
