@@ -34,5 +34,6 @@
   itself may go beyond full scale, but may not hold an infinity or a NaN.
 - The bands must lie strictly between 0 Hz and half the sample rate. A band is refused if its filter
   would ring for more than 2^22 samples, as one narrower than about 0.12 Hz does at 48 kHz.
-- The caller rounds the stimulus to 16 bits without dither, and leaves its output files alone if the
-  stimulus is refused.
+- The caller rounds the stimulus to 16 bits without dither. It refuses one whose level that would shift
+  by more than 0.1 dB, as happens to speech below about -85 dB full scale. A refusal leaves its output
+  files alone.

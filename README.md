@@ -121,6 +121,6 @@ a part in a million. No envelope that's chosen by is NaN.
   threads, and in another rounding mode. The compiler checks that the library reads no clock, file or
   outside randomness.
 - The C caller. For each option, its files are compared exactly with a direct call of the library. It
-  rounds to 16 bits after the level is matched, so a recording only a few steps loud loses that match.
+  rounds to 16 bits, and refuses a stimulus so quiet that this would shift its level by over 0.1 dB.
 
 The tests use synthetic sounds, and no recorded speech.

@@ -102,6 +102,15 @@ static vocoder_Settings parse_options(int argc, char **argv) {
   return settings;
 }
 
+// The library matches floats. Rounding them to 16 bits shifts the level of a very quiet stimulus.
+static void check_written_level(Sound stimulus, Sound recording) {
+  const double allowed_shift_db = 0.1;
+  double wanted = written_energy(recording);
+  if (wanted > 0 && fabs(10 * log10(written_energy(stimulus) / wanted)) > allowed_shift_db) {
+    stop("refused", "the recording is too quiet for 16-bit samples to match its level");
+  }
+}
+
 static FILE *open_file(const char *path, const char *mode) {
   FILE *file = fopen(path, mode);
   if (!file) stop(path, strerror(errno));
@@ -146,6 +155,7 @@ int main(int argc, char **argv) {
       vocoder_vocode((vocoder_F32Slice){recording.samples, recording.size}, &settings,
                      (vocoder_MutableF32Slice){stimulus.samples, stimulus.size}, activity);
   if (report.kind == vocoder_ReportOrProblem_failed) stop_refused(report.failed);
+  check_written_level(stimulus, recording);
 
   // The output files are opened only now, so that a refusal leaves them untouched too.
   file = open_file(stimulus_path, "wb");

@@ -57,6 +57,18 @@ static bool read_wav(FILE *file, Sound *sound) {
   return false;
 }
 
+static int16_t to_steps(float sample) { return lrint(sample * WAV_FULL_SCALE); }
+
+// Returns the energy that a sound has in a file, where its samples are rounded to 16 bits.
+static double written_energy(Sound sound) {
+  double energy = 0;
+  for (size_t at = 0; at < sound.size; at++) {
+    double sample = to_steps(sound.samples[at]) / WAV_FULL_SCALE;
+    energy += sample * sample;
+  }
+  return energy;
+}
+
 // The samples have to be from -1 to 1. The caller checks the file for errors.
 static void write_wav(FILE *file, Sound sound) {
   fputs("RIFF", file);
@@ -71,7 +83,7 @@ static void write_wav(FILE *file, Sound sound) {
   put_number(file, 16, 2);              // Bits per sample.
   fputs("data", file);
   put_number(file, 2 * sound.size, 4);
-  for (size_t at = 0; at < sound.size; at++) put_number(file, lrint(sound.samples[at] * WAV_FULL_SCALE), 2);
+  for (size_t at = 0; at < sound.size; at++) put_number(file, to_steps(sound.samples[at]), 2);
 }
 
 #endif
