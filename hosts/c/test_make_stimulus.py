@@ -36,6 +36,11 @@ def call_library(recording, condition, disabled):
     return report, [sample for [sample] in rows[: len(recording)]], rows[len(recording) :]
 
 
+def read_wav(path):
+    with wave.open(str(path)) as file:
+        return array.array("h", file.readframes(file.getnframes()))
+
+
 def chunk(tag, contents):
     return tag + struct.pack("<I", len(contents)) + contents + bytes(len(contents) % 2)
 
@@ -46,6 +51,12 @@ def riff(*chunks):
 
 def format_chunk(encoding=1, bits=16, extra=b""):
     return chunk(b"fmt ", struct.pack("<HHIIHH", encoding, 1, 16_000, 2000 * bits, bits // 8, bits) + extra)
+
+
+def extensible_chunk(encoding=1, bits=16):
+    """Returns the newer form of a format, which names its encoding by a GUID."""
+    guid = struct.pack("<I", encoding) + bytes.fromhex("00001000800000aa00389b71")
+    return format_chunk(0xFFFE, bits, struct.pack("<HHI", 22, bits, 4) + guid)
 
 
 class MakeStimulusTest(unittest.TestCase):
@@ -62,8 +73,7 @@ class MakeStimulusTest(unittest.TestCase):
     def make(self, options=""):
         done = self.call(options)
         self.assertEqual((done.returncode, done.stderr), (0, ""))
-        with wave.open(str(self.stimulus)) as file:
-            return array.array("h", file.readframes(file.getnframes()))
+        return read_wav(self.stimulus)
 
     def frames(self, bands=16):
         rows = [{k: float(v) for k, v in row.items()} for row in csv.DictReader(self.activity.read_text().splitlines())]
@@ -205,6 +215,19 @@ class MakeStimulusTest(unittest.TestCase):
         notes = chunk(b"LIST", b"odd")
         self.recording.write_bytes(riff(format_chunk(extra=bytes(2)), notes, chunk(b"data", SPEECH.tobytes()), notes))
         self.assertEqual(self.make(), expected)
+
+    def test_a_recording_with_an_extensible_header_is_read(self):
+        expected = self.make()
+        self.recording.write_bytes(riff(extensible_chunk(), chunk(b"data", SPEECH.tobytes())))
+        self.assertEqual(self.make(), expected)
+
+    def test_a_recording_is_read_from_a_pipe(self):
+        expected = self.make()
+        command = ["dist/make_stimulus", "/dev/stdin", self.stimulus, self.activity]
+        self.stimulus.unlink()
+        done = subprocess.run(command, input=self.recording.read_bytes(), capture_output=True)
+        self.assertEqual((done.returncode, done.stderr), (0, b""))
+        self.assertEqual(read_wav(self.stimulus), expected)
 
     @unittest.skipUnless(pathlib.Path("/dev/full").exists(), "it needs a device that's always full")
     def test_a_full_disk_is_reported(self):
