@@ -1,6 +1,7 @@
 """Runs the built caller on WAV files, and checks what it writes."""
 import array
 import csv
+import itertools
 import math
 import pathlib
 import struct
@@ -206,7 +207,9 @@ class MakeStimulusTest(unittest.TestCase):
         self.assert_refused("", 1, "not a whole mono")
 
     def test_a_recording_in_another_encoding_is_refused(self):
-        for header in [format_chunk(bits=8), format_chunk(bits=24), format_chunk(encoding=3), b""]:
+        plain = [format_chunk(bits=8), format_chunk(bits=24), format_chunk(encoding=3), b""]
+        extensible = [extensible_chunk(bits=24), extensible_chunk(encoding=3), extensible_chunk()[:-1] + b"?"]
+        for header in [*plain, *extensible, format_chunk(encoding=0xFFFE)]:
             self.recording.write_bytes(riff(header, chunk(b"data", SPEECH[:6000].tobytes())))
             self.assert_refused("", 1, "not a whole mono")
 
@@ -228,6 +231,22 @@ class MakeStimulusTest(unittest.TestCase):
         done = subprocess.run(command, input=self.recording.read_bytes(), capture_output=True)
         self.assertEqual((done.returncode, done.stderr), (0, b""))
         self.assertEqual(read_wav(self.stimulus), expected)
+
+    def test_the_stimulus_is_the_same_however_a_recording_is_laid_out_or_delivered(self):
+        write_wav(self.recording, SPEECH[:3000])
+        expected = self.make()
+        formats = [format_chunk(), format_chunk(extra=bytes(2)), format_chunk(extra=bytes(31)), extensible_chunk()]
+        others = [b"", chunk(b"JUNK", b""), chunk(b"LIST", b"data!"), chunk(b"bext", bytes(70_000))]
+        for case, (header, before, after) in enumerate(itertools.product(formats, others, others)):
+            contents = riff(before, header, before, chunk(b"data", SPEECH[:3000].tobytes()), after)
+            self.recording.write_bytes(contents)
+            for source in [self.recording, "/dev/stdin"]:
+                with self.subTest(case=case, source=source):
+                    self.stimulus.unlink(missing_ok=True)
+                    command = ["dist/make_stimulus", source, self.stimulus, self.activity]
+                    done = subprocess.run(command, input=contents, capture_output=True)
+                    self.assertEqual((done.returncode, done.stderr), (0, b""))
+                    self.assertEqual(read_wav(self.stimulus), expected)
 
     @unittest.skipUnless(pathlib.Path("/dev/full").exists(), "it needs a device that's always full")
     def test_a_full_disk_is_reported(self):
