@@ -28,6 +28,43 @@ static void put_number(FILE *file, uint32_t number, int bytes) {
   for (int i = 0; i < bytes; i++) putc(number >> 8 * i & 0xFF, file);
 }
 
+// Reads past some bytes, since a pipe can't seek. Returns false if the file ends first.
+static bool skip_bytes(FILE *file, uint32_t count) {
+  while (count--) {
+    if (getc(file) == EOF) return false;
+  }
+  return true;
+}
+
+// Reads a format chunk's contents. Returns false unless they say mono 16-bit PCM.
+static bool read_format(FILE *file, uint32_t size, Sound *sound) {
+  enum { PCM = 1, EXTENSIBLE = 0xFFFE, PLAIN_SIZE = 16, EXTENSIBLE_SIZE = 40 };
+  static const unsigned char pcm_guid[16] = {1, 0, 0, 0, 0, 0, 0x10, 0, 0x80, 0, 0, 0xAA, 0, 0x38, 0x9B, 0x71};
+
+  uint32_t encoding = get_number(file, 2), channels = get_number(file, 2);
+  sound->rate = get_number(file, 4);
+  get_number(file, 4);  // Bytes per second.
+  get_number(file, 2);  // Bytes per sample.
+  if (channels != 1 || get_number(file, 2) != 16) return false;
+  if (encoding != EXTENSIBLE) return encoding == PCM && size >= PLAIN_SIZE && skip_bytes(file, size - PLAIN_SIZE);
+
+  // The extension has its own size, the bits in use and the speakers, and then names the encoding.
+  unsigned char guid[16];
+  if (size < EXTENSIBLE_SIZE || !skip_bytes(file, 8) || !fread(guid, sizeof guid, 1, file)) return false;
+  return !memcmp(guid, pcm_guid, sizeof guid) && skip_bytes(file, size - EXTENSIBLE_SIZE);
+}
+
+// Reads a data chunk's contents. Returns false if they're cut short.
+static bool read_samples(FILE *file, uint32_t size, Sound *sound) {
+  sound->size = size / 2;
+  sound->samples = calloc(sound->size + 1, sizeof(float));
+  if (!sound->samples) return false;
+  for (size_t at = 0; at < sound->size && !feof(file); at++) {
+    sound->samples[at] = (int16_t)get_number(file, 2) / WAV_FULL_SCALE;
+  }
+  return !feof(file) && !ferror(file);
+}
+
 // Returns false unless the file is a whole mono 16-bit PCM recording. The caller frees the samples.
 static bool read_wav(FILE *file, Sound *sound) {
   char tag[12];
@@ -36,23 +73,10 @@ static bool read_wav(FILE *file, Sound *sound) {
 
   while (fread(tag, 4, 1, file)) {
     uint32_t size = get_number(file, 4);
-    long next_chunk = ftell(file) + size + size % 2;
-    if (!memcmp(tag, "fmt ", 4)) {
-      uint32_t format = get_number(file, 2), channels = get_number(file, 2);
-      sound->rate = get_number(file, 4);
-      get_number(file, 4);  // Bytes per second.
-      get_number(file, 2);  // Bytes per sample.
-      if (size < 16 || format != 1 || channels != 1 || get_number(file, 2) != 16) return false;
-    } else if (!memcmp(tag, "data", 4) && sound->rate != 0) {
-      sound->size = size / 2;
-      sound->samples = calloc(sound->size + 1, sizeof(float));
-      if (!sound->samples) return false;
-      for (size_t at = 0; at < sound->size && !feof(file); at++) {
-        sound->samples[at] = (int16_t)get_number(file, 2) / WAV_FULL_SCALE;
-      }
-      return !feof(file) && !ferror(file);
-    }
-    if (fseek(file, next_chunk, SEEK_SET)) return false;
+    if (!memcmp(tag, "data", 4)) return sound->rate != 0 && read_samples(file, size, sound);
+    bool is_read = !memcmp(tag, "fmt ", 4) ? read_format(file, size, sound) : skip_bytes(file, size);
+    if (!is_read) return false;
+    skip_bytes(file, size % 2);  // A chunk of an odd size is padded.
   }
   return false;
 }
