@@ -206,6 +206,11 @@ class MakeStimulusTest(unittest.TestCase):
         write_wav(self.recording, SPEECH, channels=2)
         self.assert_refused("", 1, "not a whole mono")
 
+    def test_a_recording_whose_header_was_never_finished_is_refused(self):
+        # A recorder fills in the sizes when it closes the file, so a crash leaves them at zero.
+        self.recording.write_bytes(riff(format_chunk(), chunk(b"data", b"")) + SPEECH.tobytes())
+        self.assert_refused("", 1, "not a whole mono")
+
     def test_a_recording_in_another_encoding_is_refused(self):
         plain = [format_chunk(bits=8), format_chunk(bits=24), format_chunk(encoding=3), b""]
         extensible = [extensible_chunk(bits=24), extensible_chunk(encoding=3), extensible_chunk()[:-1] + b"?"]
