@@ -211,6 +211,29 @@ class MakeStimulusTest(unittest.TestCase):
         self.recording.write_bytes(riff(format_chunk(), chunk(b"data", b"")) + SPEECH.tobytes())
         self.assert_refused("", 1, "not a whole mono")
 
+    def test_no_sound_in_a_recording_is_left_out_without_warning(self):
+        # The samples that are left out may begin with a pause, or look like a chunk's name.
+        samples = (SPEECH[6000:9000] + array.array("h", b"LISTLIST") + SPEECH[3000:4000]).tobytes()
+        for size in [*range(0, len(samples), 200), 6002, len(samples) - 8, len(samples) - 2]:
+            first, rest = chunk(b"data", samples[:size]), samples[size:]
+            layouts = {
+                "neither size is finished": riff(format_chunk(), first) + rest,
+                "only the file's size is finished": riff(format_chunk(), first, rest),
+                "two chunks": riff(format_chunk(), first, chunk(b"data", rest)),
+                "two files joined": riff(format_chunk(), first) + riff(format_chunk(), chunk(b"data", rest)),
+            }
+            for layout, contents in layouts.items():
+                with self.subTest(size=size, layout=layout):
+                    self.recording.write_bytes(contents)
+                    self.assert_refused("", 1, "not a whole mono")
+
+    def test_tags_and_padding_after_a_recording_are_passed_over(self):
+        expected = self.make()
+        whole, notes = self.recording.read_bytes(), chunk(b"LIST", b"odd")
+        for tail in [bytes(1), bytes(468), notes[:-1], notes[:-1] + notes, b"TAG" + b"\xff" * 125, b"ID3\3" + bytes(6)]:
+            self.recording.write_bytes(whole + tail)
+            self.assertEqual(self.make(), expected)
+
     def test_a_recording_in_another_encoding_is_refused(self):
         plain = [format_chunk(bits=8), format_chunk(bits=24), format_chunk(encoding=3), b""]
         extensible = [extensible_chunk(bits=24), extensible_chunk(encoding=3), extensible_chunk()[:-1] + b"?"]
