@@ -37,3 +37,5 @@
 - The caller rounds the stimulus to 16 bits without dither. It refuses one whose level that would shift
   by more than 0.1 dB, as happens to speech below about -85 dB full scale. A refusal leaves its output
   files alone.
+- The caller refuses a WAV file that's shorter than its header says, or that may hold more sound than
+  its header counts. Other chunks, ID3 tags and zeros may follow the samples.

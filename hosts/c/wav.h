@@ -2,6 +2,7 @@
 #ifndef WAV_H
 #define WAV_H
 
+#include <ctype.h>
 #include <math.h>
 #include <stdbool.h>
 #include <stdint.h>
@@ -62,7 +63,26 @@ static bool read_samples(FILE *file, uint32_t size, Sound *sound) {
   for (size_t at = 0; at < sound->size && !feof(file); at++) {
     sound->samples[at] = (int16_t)get_number(file, 2) / WAV_FULL_SCALE;
   }
-  return !feof(file) && !ferror(file);
+  return !feof(file) && !ferror(file) && skip_bytes(file, size % 2);
+}
+
+// Reads what follows the samples. Returns false if it may be more sound, which would be left out
+// unnoticed. A recorder that was interrupted leaves a header that counts too few samples.
+static bool read_ending(FILE *file) {
+  for (int first; (first = getc(file)) != EOF;) {
+    if (first == 0) continue;  // Padding.
+
+    unsigned char tag[4] = {first};
+    if (!fread(tag + 1, 3, 1, file)) return false;
+
+    // Some programs append an ID3 tag, with no chunk around it.
+    if (!memcmp(tag, "ID3", 3) || !memcmp(tag, "TAG", 3)) return true;
+
+    bool is_chunk = isprint(tag[0]) && isprint(tag[1]) && isprint(tag[2]) && isprint(tag[3]);
+    if (!is_chunk || !memcmp(tag, "data", 4) || !memcmp(tag, "RIFF", 4)) return false;
+    if (!skip_bytes(file, get_number(file, 4))) return false;
+  }
+  return !ferror(file);
 }
 
 // Returns false unless the file is a whole mono 16-bit PCM recording. The caller frees the samples.
@@ -73,7 +93,7 @@ static bool read_wav(FILE *file, Sound *sound) {
 
   while (fread(tag, 4, 1, file)) {
     uint32_t size = get_number(file, 4);
-    if (!memcmp(tag, "data", 4)) return sound->rate != 0 && read_samples(file, size, sound);
+    if (!memcmp(tag, "data", 4)) return sound->rate != 0 && read_samples(file, size, sound) && read_ending(file);
     bool is_read = !memcmp(tag, "fmt ", 4) ? read_format(file, size, sound) : skip_bytes(file, size);
     if (!is_read) return false;
     skip_bytes(file, size % 2);  // A chunk of an odd size is padded.
