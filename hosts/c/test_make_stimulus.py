@@ -276,6 +276,11 @@ class MakeStimulusTest(unittest.TestCase):
                     self.assertEqual((done.returncode, done.stderr), (0, b""))
                     self.assertEqual(read_wav(self.stimulus), expected)
 
+    def test_the_recording_is_not_overwritten_by_its_stimulus(self):
+        self.paths[1] = self.recording
+        self.assertEqual(self.call("").returncode, 1)
+        self.assertTrue(read_wav(self.recording) == SPEECH)
+
     @unittest.skipUnless(pathlib.Path("/dev/full").exists(), "it needs a device that's always full")
     def test_a_full_disk_is_reported(self):
         # A short output only fails when it's closed, and a long one before that.
