@@ -281,6 +281,31 @@ class MakeStimulusTest(unittest.TestCase):
         self.assertEqual(self.call("").returncode, 1)
         self.assertTrue(read_wav(self.recording) == SPEECH)
 
+    def test_no_file_is_used_for_two_things_by_any_name(self):
+        # The fourth file is standard output, which gets the report.
+        files = [*self.paths, self.recording.with_name("report.txt")]
+        for path in files[1:]:
+            path.write_text(f"old {path.name}")
+        contents = [path.read_bytes() for path in files]
+        for first, second in itertools.combinations(range(4), 2):
+            symbolic, hard = (files[first].with_name(f"{kind}{first}{second}") for kind in ["symbolic", "hard"])
+            symbolic.symlink_to(files[first])
+            hard.hardlink_to(files[first])
+            for alias in [files[first], f"{files[first].parent}/./{files[first].name}", symbolic, hard]:
+                for path, old in zip(files, contents):
+                    path.write_bytes(old)
+                *arguments, report_path = files[:second] + [alias] + files[second + 1 :]
+                with self.subTest(first=first, second=second, alias=alias), open(report_path, "ab") as report:
+                    done = subprocess.run(["dist/make_stimulus", *arguments], stdout=report, stderr=subprocess.PIPE)
+                    self.assertEqual(done.returncode, 1)
+                    self.assertIn(b"same file", done.stderr)
+                    self.assertTrue([path.read_bytes() for path in files] == contents)
+
+    def test_the_outputs_may_share_a_device_but_not_a_new_file(self):
+        for path, code in [("/dev/null", 0), (self.stimulus, 1)]:
+            self.paths[1:] = [path, path]
+            self.assertEqual(self.call("").returncode, code)
+
     @unittest.skipUnless(pathlib.Path("/dev/full").exists(), "it needs a device that's always full")
     def test_a_full_disk_is_reported(self):
         # A short output only fails when it's closed, and a long one before that.
