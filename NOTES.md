@@ -39,3 +39,4 @@
   files alone.
 - The caller refuses a WAV file that's shorter than its header says, or that may hold more sound than
   its header counts. Other chunks, ID3 tags and zeros may follow the samples.
+- The caller won't use one file for two of the recording, the stimulus, the activity and its report.

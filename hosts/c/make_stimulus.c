@@ -4,6 +4,8 @@
 
 #include <errno.h>
 #include <getopt.h>
+#include <sys/stat.h>
+#include <unistd.h>
 
 static const char usage[] =
     "usage: make_stimulus [OPTIONS] RECORDING.wav STIMULUS.wav ACTIVITY.csv\n"
@@ -111,6 +113,25 @@ static void check_written_level(Sound stimulus, Sound recording) {
   }
 }
 
+// Stops if an output would overwrite the recording or another output, by any name. The report goes to
+// standard output, so that counts too. A device such as /dev/null may be shared.
+static void check_files_differ(const char *recording, const char *stimulus, const char *activity) {
+  const char *paths[] = {"standard output", recording, stimulus, activity};
+  enum { COUNT = sizeof paths / sizeof *paths };
+  struct stat files[COUNT];
+  bool is_file[COUNT];
+  for (int at = 0; at < COUNT; at++) {
+    bool exists = !(at == 0 ? fstat(STDOUT_FILENO, &files[at]) : stat(paths[at], &files[at]));
+    is_file[at] = exists && S_ISREG(files[at].st_mode);
+    for (int earlier = 0; earlier < at && is_file[at]; earlier++) {
+      if (is_file[earlier] && files[earlier].st_dev == files[at].st_dev && files[earlier].st_ino == files[at].st_ino) {
+        fprintf(stderr, "make_stimulus: %s and %s are the same file\n", paths[earlier], paths[at]);
+        exit(1);
+      }
+    }
+  }
+}
+
 static FILE *open_file(const char *path, const char *mode) {
   FILE *file = fopen(path, mode);
   if (!file) stop(path, strerror(errno));
@@ -135,6 +156,7 @@ int main(int argc, char **argv) {
   vocoder_Settings settings = parse_options(argc, argv);
   if (argc - optind != 3) stop_with_usage();
   const char *recording_path = argv[optind], *stimulus_path = argv[optind + 1], *activity_path = argv[optind + 2];
+  check_files_differ(recording_path, stimulus_path, activity_path);
 
   Sound recording;
   FILE *file = open_file(recording_path, "rb");
@@ -161,6 +183,9 @@ int main(int argc, char **argv) {
   file = open_file(stimulus_path, "wb");
   write_wav(file, stimulus);
   close_file(file, stimulus_path);
+
+  // If the stimulus is a new file, it's only now that the activity's path can be seen to lead to it.
+  check_files_differ(recording_path, stimulus_path, activity_path);
   file = open_file(activity_path, "w");
   write_activity(file, activity, bands.ok);
   close_file(file, activity_path);
