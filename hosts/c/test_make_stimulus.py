@@ -317,6 +317,13 @@ class MakeStimulusTest(unittest.TestCase):
                 self.assertEqual((done.returncode, done.stdout), (1, ""))
                 self.assertIn("/dev/full", done.stderr)
 
+    @unittest.skipUnless(pathlib.Path("/dev/full").exists(), "it needs a device that's always full")
+    def test_a_report_that_cannot_be_written_is_an_error(self):
+        with open("/dev/full", "w") as full:
+            done = subprocess.run(["dist/make_stimulus", *self.paths], stdout=full, stderr=subprocess.PIPE)
+        self.assertEqual(done.returncode, 1)
+        self.assertIn(b"standard output", done.stderr)
+
     def test_a_long_recording_that_is_mostly_silence(self):
         recording = SPEECH * 45 + array.array("h", [0]) * (48_000 * 90)
         write_wav(self.recording, recording, rate=48_000)
