@@ -191,6 +191,7 @@ int main(int argc, char **argv) {
   close_file(file, activity_path);
   printf("level %.1f dB, gain %.1f dB, peak %.3f\n", 20 * log10(report.ok.level), 20 * log10(report.ok.gain),
          report.ok.peak);
+  close_file(stdout, "standard output");
 
   vocoder_drop_BandList(&bands.ok);
   free(activity.data);
