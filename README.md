@@ -12,7 +12,8 @@ python3 hosts/c/sample_speech.py dist/speech.wav
 dist/make_stimulus --bands 16 --keep 4 --smear 12 --seed 7 dist/speech.wav dist/stimulus.wav dist/activity.csv
 ```
 That prints `level -25.3 dB, gain -0.4 dB, peak 0.349`. The caller takes any mono 16-bit PCM WAV file
-in place of the synthetic speech, and lists its options when it's run with no arguments.
+in place of the synthetic speech, and lists its options when it's run with no arguments. For a study,
+write `stet release` in place of `stet build`, which proves the claims and runs the tests first.
 
 ## Call it from C
 ```c
@@ -93,7 +94,8 @@ With 22 noise bands at 48 kHz, a 3 s sentence took 0.1 s on one core, and ten mi
 - **What's heard.** Each sample is the report's gain times a sum of carriers, each shaped by its own
   band's drives. A disabled band is never in that sum, and without smearing nor is one that the sample's
   frame dropped. A frame with no drive is exactly silent, and so is the stimulus of a silent recording.
-  This is about which carriers play: a neighbor's noise still has skirts that reach into a silent band.
+  This is about which carriers play: a neighbor's noise still has skirts that reach into a silent band,
+  so disabling a band may lower the sound there by 10 dB or less (see NOTES.md).
 - **The carriers.** A band's carrier is made from its own filter, its listed center, and the seed's
   generator for that band. So conditions with the same layout, kind of carrier, seed and length share
   their carriers. That what's made is noise in the band, or a sine at that center, is only tested.
@@ -114,9 +116,8 @@ a part in a million. No envelope that's chosen by is NaN.
 **Only tested,** besides what's named above:
 - The bands' frequencies and filters, against their published formulas. Envelopes and stimuli of up to
   32 bands are compared with the plain vocoder in plain.tests.
-- That the gain brings the stimulus to the recording's level, to a part in ten million unless its samples
-  are near the smallest float, and the report's level and peak. A recording with sound is refused if no
-  channel can play.
+- That the level is within a part in ten million, unless the samples are near the smallest float, and the
+  report's level and peak. A recording with sound is refused if no channel can play.
 - That a seed repeats every sample: against fixed hashes for up to 22 bands and ten seconds, on several
   threads, and in another rounding mode. The compiler checks that the library reads no clock, file or
   outside randomness.
