@@ -2,10 +2,10 @@
 
 ## Open questions about the spec
 - **How quiet should a disabled or dropped band be?** Here its carrier doesn't play, but its neighbors'
-  noise reaches into it. With 16 bands, disabling one lowers the sound in that band by only about 10 dB
-  for white noise, and by as little as 1.5 dB for synthetic speech. With tones it's 16 dB or more. A
-  study of spectral holes may need steeper carriers, or a stimulus that's filtered again. Either would
-  change every seed's samples.
+  noise reaches into it. With 16 bands all kept, disabling one lowered the sound in that band by only
+  about 10 dB for a recording of white noise, and by 1.5 to 7.5 dB for synthetic speech. With tone
+  carriers it was 19 dB or more. A study of spectral holes may need steeper carriers, or a stimulus
+  that's filtered again. Either would change every seed's samples.
 - **Should smearing reach a disabled channel?** Here it doesn't, so a disabled channel is a dead
   region that plays nothing. An electrode that's merely switched off would still get its neighbors'
   spread.

@@ -95,16 +95,16 @@ With 22 noise bands at 48 kHz, a 3 s sentence took 0.1 s on one core, and ten mi
   band's drives. A disabled band is never in that sum, and without smearing nor is one that the sample's
   frame dropped. A frame with no drive is exactly silent, and so is the stimulus of a silent recording.
   This is about which carriers play: a neighbor's noise still has skirts that reach into a silent band,
-  so disabling a band may lower the sound there by 10 dB or less (see NOTES.md).
+  so disabling a band may lower the sound there by only a few decibels (see NOTES.md).
 - **The carriers.** A band's carrier is made from its own filter, its listed center, and the seed's
   generator for that band. So conditions with the same layout, kind of carrier, seed and length share
   their carriers. That what's made is noise in the band, or a sine at that center, is only tested.
 - **Refusals.** A refused call leaves the stimulus and the activity as they were, and its reason is true.
   Bad settings, buffer sizes or samples are always refused as such. Good ones are refused only if the
-  recording has sound, and the mix has no energy or at the matching gain wouldn't fit in -1 to 1 or
-  would lose its level in rounding. A clipping refusal's peak is the mix's at that gain. Which bands
-  are too narrow to filter, adding up the energies, that the mix holds no infinity or NaN, and that
-  rounding only loses a level under 1e-38, are only tested.
+  recording has sound, and the stimulus would be silent, would clip, or would miss the level once it's
+  rounded to floats. A refusal for clipping gives the peak that the stimulus would have had. These are
+  only tested: which bands are too narrow to filter, adding up the energies, that the mix holds no
+  infinity or NaN, and that rounding can only spoil a level under 1e-38.
 
 It's also proved that `vocoder_frame_count` gives just enough frames, and that `vocoder_list_bands` gives
 one band for each that was asked for, or refuses a bad layout for a true reason. It isn't proved that a
