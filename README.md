@@ -81,6 +81,13 @@ With 22 noise bands at 48 kHz, a 3 s sentence took 0.1 s on one core, and ten mi
    short frames widen its spectrum.
 6. **One gain** brings the sum to the recording's level.
 
+## Preparing a study
+- **Filter out hum and rumble first.** The level is the whole recording's, with its pauses and whatever
+  lies outside the bands. So hum and rumble count, and make the stimulus louder.
+- **Leave some headroom.** Only the samples are checked for clipping, and a converter's output can peak
+  between them. One stimulus whose samples peaked at 0.996 reached 1.009. Keeping the report's peak
+  under 0.7 leaves 3 dB.
+
 ## What's proved, and what's tested
 **Proved,** of every call of `vocoder_vocode` that returns:
 - **The choice.** Each frame keeps as many channels as were asked for, or all the enabled ones if there
