@@ -14,3 +14,4 @@ dist/test_library
 compile make_stimulus
 compile call_library
 python3 -B hosts/c/test_make_stimulus.py
+python3 -B hosts/c/test_holes.py

@@ -1,5 +1,5 @@
-// Calls the library with no options, defaults or file formats in between, so that
-// test_make_stimulus.py has something to compare the caller with. It shares no code with the caller.
+// Calls the library with no options, defaults or file formats in between, so that the
+// Python tests can measure it, and compare the caller with it. It shares no code with the caller.
 //
 // It reads floats from standard input. It prints the report and then each sample and each channel,
 // one to a line.
@@ -10,7 +10,7 @@
 #include <stdlib.h>
 #include <string.h>
 
-enum { MOST = 1 << 16, FIRST_DISABLED = 11 };
+enum { MOST = 1 << 17, FIRST_DISABLED = 11 };
 static float recording[MOST], stimulus[MOST];
 static vocoder_Channel activity[MOST];
 static int64_t disabled[MOST];
