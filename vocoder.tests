@@ -1,5 +1,7 @@
 import math { tau }
+import random
 import ./plain
+import ./spectrum
 
 const octaves = Layout {
   sample_rate_hz: 8000.0,
@@ -430,21 +432,21 @@ test "any condition gives what the plain vocoder gives" (
 }
 
 // With frames of one sample nothing fades, so a band that plays alone gives away its carrier.
-fn carrier_heard(band: Int, settings: Settings) -> List<F64> {
+fn carrier_heard(recording: [F32], band: Int, settings: Settings) -> List<F64> {
   require settings.frame_size == 1
 
   count = settings.layout.band_count
   others = List.filled_by(count, other => other).filter(other => other != band)
-  made = run(buzz(200), Settings { ..settings, keep: 1, disabled: others, smear_db_per_band: none })
+  made = run(recording, Settings { ..settings, keep: 1, disabled: others, smear_db_per_band: none })
   List.filled_by(
-    200,
+    recording.size,
     at => F64(made.stimulus[at]) / made.report.gain / made.activity[at * count + band].drive,
   )
 }
 
 test "conditions with one seed share their carriers, whatever is kept, disabled or smeared" {
   base = Settings { layout: ear, frame_size: 1, keep: 1, carrier: each(Carrier.all), seed: 7 }
-  carriers = List.filled_by(22, band => carrier_heard(band, base))
+  carriers = List.filled_by(22, band => carrier_heard(buzz(200), band, base))
   losses: List<(List<Int>, F64?)> = [([], none), ([0, 9], none), ([], 6.0), ([21, 4], 0.0)]
   for keep in [1, 2, 3, 8, 22] {
     for (disabled, slope) in losses {
@@ -458,12 +460,62 @@ test "conditions with one seed share their carriers, whatever is kept, disabled 
   }
 }
 
+// Returns the share of a ten-second noise's power that's in each quarter of its band.
+fn quarter_shares(sample_rate_hz: F64, low_hz: F64, high_hz: F64, seed: u64) -> List<F64> {
+  var rng = random.new(1)
+  size = (10.0 * sample_rate_hz).to_int() else panic("the rate is whole")
+  hiss = List.filled_by(size, _ => F32((rng.float() - 0.5) / 100.0))
+  layout = Layout { sample_rate_hz, low_hz, high_hz, band_count: 1, spacing: :linear }
+  noise = carrier_heard(hiss, 0, Settings { layout, frame_size: 1, keep: 1, seed })
+  edges = List.filled_by(5, at => (low_hz + (high_hz - low_hz) * F64(at) / 4.0) / sample_rate_hz)
+  spectrum.shares_between(noise, edges)
+}
+
+fn expect_fills_its_band_alone(sample_rate_hz: F64, low_hz: F64, high_hz: F64, seed: u64) {
+  shares = quarter_shares(sample_rate_hz, low_hz, high_hz, seed)
+  expect 1.0 - shares.sum() < 0.005
+  expect shares.all(share => 0.17 < share < 0.33)
+}
+
+// These are small so that ten seconds are cheap. The next test has real sample rates.
+type Gap = Int where 1 <= it <= 200
+type Width = Int where 100 <= it <= 400
+
+test "the noise of any band of 100 Hz or more fills it, and stays in it" (
+  below: Gap,
+  width: Width,
+  above: Gap,
+  seed: u64,
+) {
+  expect_fills_its_band_alone(
+    F64(2 * (below + width + above)),
+    F64(below),
+    F64(below + width),
+    seed,
+  )
+}
+
+test "noise fills its band and stays in it at a study's sample rates" {
+  set_time_limit(120s)
+  (sample_rate_hz, low_hz, high_hz) =
+    each((16_000.0, 100.0, 7000.0), (16_000.0, 7890.0, 7990.0), (44_100.0, 1000.0, 1100.0))
+  expect_fills_its_band_alone(sample_rate_hz, low_hz, high_hz, 7)
+}
+
+// Noise that's put through a band's own filter has about 7% of its power outside the edges.
+test "a narrower band's noise spills less than its filter would let it" {
+  (width_hz, most) = each((2.0, 0.07), (10.0, 0.03), (40.0, 0.01), (99.0, 0.005))
+  spills =
+    List.filled_by(8, seed => 1.0 - quarter_shares(500.0, 100.0, 100.0 + width_hz, u64(seed)).sum())
+  expect spills.sum() / 8.0 < most
+}
+
 test "a tone is at its band's listed center, on every spacing" {
   layout = Layout { ..ear, band_count: 8, spacing: each(Spacing.all) }
   settings = Settings { layout, frame_size: 1, keep: 1, carrier: :tone, seed: 7 }
   for index, band in list_bands(layout) {
     // In a sine, each sample's neighbors add up to it times twice the cosine of the step.
-    tone = carrier_heard(index, settings)
+    tone = carrier_heard(buzz(200), index, settings)
     var across = 0.0, power = 0.0
     for at in 1..199 {
       across += tone[at] * (tone[at - 1] + tone[at + 1])
@@ -479,7 +531,7 @@ test "no two bands draw the same random numbers, even with seeds that are next t
   var firsts = List<F64>()
   for seed in [u64(0), 1, 2] {
     settings = Settings { layout: ear, frame_size: 1, keep: 1, carrier: :tone, seed }
-    for band in 0..22 { firsts.push(carrier_heard(band, settings)[0]) }
+    for band in 0..22 { firsts.push(carrier_heard(buzz(200), band, settings)[0]) }
   }
 
   firsts.sort_by(sample => sample)
