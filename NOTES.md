@@ -1,11 +1,7 @@
 # Notes
 
 ## Open questions about the spec
-- **How quiet should a disabled or dropped band be?** Here its carrier doesn't play, but its neighbors'
-  noise reaches into it. With 16 bands all kept, disabling one lowered the sound in that band by only
-  about 10 dB for a recording of white noise, and by 1.5 to 7.5 dB for synthetic speech. With tone
-  carriers it was 19 dB or more. A study of spectral holes may need steeper carriers, or a stimulus
-  that's filtered again. Either would change every seed's samples.
+There are none.
 
 ## Rules that must always hold
 1. Each frame keeps the strongest enabled channels, and never more than I asked for.
@@ -14,6 +10,7 @@
 4. The same recording, settings and seed give me every sample again, exactly.
 5. A stimulus has the level of its recording, and never clips. If it can't do both, it's refused.
 6. A refusal leaves my stimulus and activity buffers as they were.
+7. A band's noise stays in its band, so a channel that I disable leaves a hole.
 
 ## Other rules
 - A frame keeps its full number of channels even in silence, where the lowest enabled ones win the tie.

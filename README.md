@@ -76,9 +76,11 @@ With 22 noise bands at 48 kHz, a 3 s sentence took 0.1 s on one core, and ten mi
 3. **Each frame keeps** its strongest enabled channels, with ties going to the lower band.
 4. **Smearing** adds each kept channel's power to every enabled band, less the given decibels for each
    band of distance. The result is the channel's *drive*.
-5. **A carrier** is noise through the band's filter, or a tone at its center. It's multiplied by the
-   drive, which fades in and out inside the frames that have any. It isn't filtered again, so very
-   short frames widen its spectrum.
+5. **A carrier** is a tone at the band's center, or noise that's flat between its edges and ends there,
+   with no gap between neighbors. For a band of 100 Hz or more, under 0.5% of a ten-second noise's power
+   lies outside the edges. A narrower band spills more, such as 2% at 5 Hz. The carrier is multiplied by
+   the drive, which fades in and out inside the frames that have any. It isn't filtered again, so a
+   moving envelope widens a band a little, most of all a low one, and more with shorter frames.
 6. **One gain** brings the sum to the recording's level.
 
 ## Preparing a study
@@ -87,6 +89,31 @@ With 22 noise bands at 48 kHz, a 3 s sentence took 0.1 s on one core, and ten mi
 - **Leave some headroom.** Only the samples are checked for clipping, and a converter's output can peak
   between them. One stimulus whose samples peaked at 0.996 reached 1.009. Keeping the report's peak
   under 0.7 leaves 3 dB.
+- **Measure the holes that you rely on.** A hole is shallowest at its edges, and next to a much stronger
+  band, whose moving envelope spreads some sound into it.
+
+These are the depths that were measured, in decibels, with one band disabled. They compare the power in
+that band with and without it, before the gain. The settings were 16 kHz, 16 Greenwood bands from 100 to
+7000 Hz, all kept, frames of 128 samples, noise, no smearing and seed 7.
+
+| Band | Edges in Hz | 8 s of white noise: whole band | Middle half | Sample speech: whole band | Middle half |
+|-:|-|-:|-:|-:|-:|
+| 0 | 100 to 158 | 18 | 20 | 31 | 38 |
+| 1 | 158 to 229 | 15 | 18 | 3 | 21 |
+| 2 | 229 to 316 | 17 | 21 | 26 | 47 |
+| 3 | 316 to 425 | 18 | 23 | 13 | 40 |
+| 4 | 425 to 559 | 19 | 26 | 20 | 44 |
+| 5 | 559 to 724 | 20 | 29 | 21 | 49 |
+| 6 | 724 to 927 | 22 | 33 | 21 | 51 |
+| 7 | 927 to 1179 | 23 | 37 | 7 | 35 |
+| 8 | 1179 to 1490 | 25 | 41 | 19 | 40 |
+| 9 | 1490 to 1873 | 26 | 45 | 15 | 45 |
+| 10 | 1873 to 2347 | 28 | 47 | 32 | 66 |
+| 11 | 2347 to 2931 | 31 | 51 | 26 | 63 |
+| 12 | 2931 to 3652 | 30 | 55 | 24 | 64 |
+| 13 | 3652 to 4543 | 31 | 58 | 10 | 45 |
+| 14 | 4543 to 5643 | 32 | 62 | 20 | 56 |
+| 15 | 5643 to 7000 | 36 | 68 | 36 | 74 |
 
 ## What's proved, and what's tested
 **Proved,** of every call of `vocoder_vocode` that returns:
@@ -101,11 +128,11 @@ With 22 noise bands at 48 kHz, a 3 s sentence took 0.1 s on one core, and ten mi
 - **What's heard.** Each sample is the report's gain times a sum of carriers, each shaped by its own
   band's drives. A disabled band is never in that sum, and without smearing nor is one that the sample's
   frame dropped. A frame with no drive is exactly silent, and so is the stimulus of a silent recording.
-  This is about which carriers play: a neighbor's noise still has skirts that reach into a silent band,
-  so disabling a band may lower the sound there by only a few decibels (see NOTES.md).
-- **The carriers.** A band's carrier is made from its own filter, its listed center, and the seed's
-  generator for that band. So conditions with the same layout, kind of carrier, seed and length share
-  their carriers. That what's made is noise in the band, or a sine at that center, is only tested.
+  This is about which carriers play. How deep a hole that leaves is only tested.
+- **The carriers.** A band's carrier is made from its listed frequencies, its filter's ringing time, and
+  the seed's generator for that band. So conditions with the same layout, kind of carrier, seed and
+  length share their carriers. That what's made is noise that fills the band and stays in it, or a sine
+  at its center, is only tested.
 - **Refusals.** A refused call leaves the stimulus and the activity as they were, and its reason is true.
   Bad settings, buffer sizes or samples are always refused as such. Good ones are refused only if the
   recording has sound, and the stimulus would be silent, would clip, or would miss the level once it's

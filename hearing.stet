@@ -23,8 +23,8 @@ pub fn carriers(
   claim result.size == filters.size and every made in result { made.size == size }
 
   List.filled_by(filters.size, band => {
-    center = layout.band(band).center_hz / layout.sample_rate_hz
-    carrier.make(kind, filters[band], center, size, random.stream(seed, band))
+    rng = random.stream(seed, band)
+    carrier.make(kind, layout.band(band), layout.sample_rate_hz, filters[band].ring, size, rng)
   })
 }
 

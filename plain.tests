@@ -60,7 +60,8 @@ pub fn mix(activity: [Channel], size: Size, settings: Settings) -> List<F64> {
 fn carrier_of(index: Int, band: Band, size: Size, settings: Settings) -> List<F64> {
   var rng = random.stream(settings.seed, index)
   if settings.carrier is :noise {
-    return carrier.noise(filter_for(band, settings), size, edit rng)
+    ring = filter_for(band, settings).ring
+    return carrier.noise(band, settings.layout.sample_rate_hz, ring, size, edit rng)
   }
 
   phase = tau * rng.float()

@@ -258,8 +258,14 @@ fn synthesize(
 
     // Each band has a generator of its own, so its carrier is the same whatever the others do.
     rng = random.stream(settings.seed, band)
-    center = layout.band(band).center_hz / layout.sample_rate_hz
-    source = carrier.make(settings.carrier, band_filter, center, size, rng)
+    source = carrier.make(
+      settings.carrier,
+      layout.band(band),
+      layout.sample_rate_hz,
+      band_filter.ring,
+      size,
+      rng,
+    )
     drives = List.filled_by(framing.count(), frame => activity[frame * filters.size + band].drive)
 
     // add_shaped passes over the frames with no drive, and a band that can't be heard has none.

@@ -1,8 +1,10 @@
 // Makes the steady sound that a band's envelope shapes.
 
-import math { tau }
+import math { pi, tau }
 import random
-import ./filter { Filter }
+import ./bands { Band }
+import ./filter { Ring }
+import ./fourier { Complex }
 
 pub type Carrier =
   // Noise that fills the band.
@@ -10,11 +12,12 @@ pub type Carrier =
   // A sine at the band's center, whose starting phase comes from the seed.
   | tone
 
-// Returns one band's carrier. Noise comes through the filter, and a tone has the given frequency.
+// Returns one band's carrier. `ring` is how long that band's filter rings for.
 pub fn make(
   kind: Carrier,
-  filter: Filter,
-  cycles_per_sample: F64,
+  band: Band,
+  sample_rate_hz: F64,
+  ring: Ring,
   size: Size,
   start: random.Rng,
 ) -> List<F64> {
@@ -22,25 +25,85 @@ pub fn make(
 
   var rng = copy start
   match kind {
-    :noise => noise(filter, size, edit rng)
-    :tone => tone(cycles_per_sample, size, edit rng)
+    :noise => noise(band, sample_rate_hz, ring, size, edit rng)
+    :tone => tone(band.center_hz / sample_rate_hz, size, edit rng)
   }
 }
 
-// Returns noise in the filter's band, with an RMS level of 1.
-pub fn noise(filter: Filter, size: Size, edit rng: random.Rng) -> List<F64> {
+// Returns noise that's flat between the band's edges and ends at them, with an RMS level of 1.
+//
+// It's made in blocks, each from a random spectrum that's empty outside the band. A block overlaps
+// half of the next, and their sine windows keep the power steady.
+pub fn noise(
+  band: Band,
+  sample_rate_hz: F64,
+  ring: Ring,
+  size: Size,
+  edit rng: random.Rng,
+) -> List<F64> {
   claim result.size == size
 
   // A few samples say little about a noise's level, so it's measured over the filter's ring at
   // least.
-  measured_size = max(size, filter.ring)
+  var samples = List.filled(max(size, ring), 0.0)
 
-  // The extra noise at each end is cut off again, so that what's left doesn't fade in or out.
-  white = List.filled_by(measured_size + 2 * filter.ring, _ => rng.float() - 0.5)
-  filtered = filter.apply(white)
-  steady = filtered[filter.ring..filter.ring + measured_size]
-  level = (math.dot(steady, steady) / F64(measured_size)).sqrt()
-  steady[..size].map(sample => sample / level)
+  block_size = block_size_for(band, sample_rate_hz, ring, size)
+  half = block_size / 2
+  window = fourier.arc(pi / F64(block_size), block_size).map(point => point.im)
+  for start in 0..samples.size by block_size {
+    // The real and imaginary parts are unrelated noises, so each waveform gives two blocks.
+    spectrum = random_spectrum(band, sample_rate_hz, block_size, edit rng)
+    for at, point in fourier.waveform(spectrum) {
+      // The very first block has none to take over from, so it doesn't fade in.
+      weight = if start + at < half { 1.0 } else { window[at] }
+      if edit samples.get(start + at) is some(sample) { sample += point.re * weight }
+      if edit samples.get(start + half + at) is some(sample) { sample += point.im * window[at] }
+    }
+  }
+
+  level = (math.dot(samples, samples) / F64(samples.size)).sqrt()
+  samples.truncate(size)
+  for edit sample in samples { sample /= level }
+  samples
+}
+
+// Returns a power of two. The window spills about half a bin's power over the band's edges, so a
+// band of 100 Hz or more gets 800 bins, and a narrower one gets bins as fine as that. A short noise
+// needs no block that's longer than itself, but the filter's ring gives any band at least 10 bins.
+fn block_size_for(band: Band, sample_rate_hz: F64, ring: Ring, size: Size) -> Size {
+  bin_hz = max(band.high_hz - band.low_hz, 100.0) / 800.0
+  var block_size = 2
+  while block_size < ring or (block_size < size and sample_rate_hz / F64(block_size) > bin_hz) {
+    block_size *= 2
+  }
+
+  block_size
+}
+
+// Returns white noise's spectrum with only the band left in. The upper half of the bins has the
+// negative frequencies.
+fn random_spectrum(
+  band: Band,
+  sample_rate_hz: F64,
+  bin_count: Size,
+  edit rng: random.Rng,
+) -> List<Complex> {
+  claim result.size == bin_count
+
+  low = band.low_hz / sample_rate_hz * F64(bin_count)
+  high = band.high_hz / sample_rate_hz * F64(bin_count)
+  var bins = List.filled(bin_count, Complex { re: 0.0, im: 0.0 })
+  for at, edit bin in bins {
+    // Neighbors share the power of the bin that their edge runs through, so they leave no gap.
+    middle = F64(min(at, bin_count - at))
+    share = min(high, middle + 0.5) - max(low, middle - 0.5)
+    if share > 0.0 {
+      amplitude = share.sqrt()
+      bin = Complex { re: amplitude * (rng.float() - 0.5), im: amplitude * (rng.float() - 0.5) }
+    }
+  }
+
+  bins
 }
 
 // Returns a sine with an RMS level of 1.

@@ -34,9 +34,11 @@ pub fn waveform(take bins: List<Complex>) -> List<Complex> {
   // This is Stockham's method, whose passes go from one list to another and leave them in order.
   half = bins.size / 2
   turns = arc(tau / F64(bins.size), half)
-  var next = copy bins
+  var next = List.filled(bins.size, Complex { re: 0.0, im: 0.0 })
   var runs = half, run_size = 1
   while runs >= 1 {
+    invariant run_size >= 1 and runs * run_size <= half
+
     for run in 0..runs {
       start = run * run_size
       turn = turns[start]

@@ -27,7 +27,7 @@ static const vocoder_Layout octaves = {
 };
 
 // The hashes that vocoder.tests expects of the same trial.
-static const uint64_t noise_hash = 9549797299681317137u, tone_hash = 1995952784973674959u;
+static const uint64_t noise_hash = 6510193165782888878u, tone_hash = 1995952784973674959u;
 
 typedef struct {
   vocoder_Settings settings;
@@ -97,16 +97,16 @@ static uint64_t study_hash(size_t size, vocoder_Spacing spacing, int band_count,
 }
 
 static void test_a_studys_conditions_give_the_known_samples(void) {
-  CHECK(study_hash(SAMPLES, vocoder_Spacing_greenwood, 22, 22, vocoder_Carrier_noise) == 5479656767314721196u);
+  CHECK(study_hash(SAMPLES, vocoder_Spacing_greenwood, 22, 22, vocoder_Carrier_noise) == 262008733598047209u);
   CHECK(study_hash(SAMPLES, vocoder_Spacing_greenwood, 8, 8, vocoder_Carrier_tone) == 3925164598388909047u);
-  CHECK(study_hash(SAMPLES, vocoder_Spacing_erb, 16, 8, vocoder_Carrier_noise) == 4533183549092621782u);
+  CHECK(study_hash(SAMPLES, vocoder_Spacing_erb, 16, 8, vocoder_Carrier_noise) == 11707509843318872732u);
   CHECK(study_hash(SAMPLES, vocoder_Spacing_erb, 22, 22, vocoder_Carrier_tone) == 13725450787610156020u);
-  CHECK(study_hash(SAMPLES, vocoder_Spacing_linear, 8, 4, vocoder_Carrier_noise) == 11195244738230280594u);
+  CHECK(study_hash(SAMPLES, vocoder_Spacing_linear, 8, 4, vocoder_Carrier_noise) == 10249094090881854385u);
   CHECK(study_hash(SAMPLES, vocoder_Spacing_linear, 12, 1, vocoder_Carrier_tone) == 4043945211229207859u);
 }
 
 static void test_a_long_recording_gives_the_known_samples(void) {
-  CHECK(study_hash(TEN_SECONDS, vocoder_Spacing_greenwood, 22, 8, vocoder_Carrier_noise) == 803368578959375228u);
+  CHECK(study_hash(TEN_SECONDS, vocoder_Spacing_greenwood, 22, 8, vocoder_Carrier_noise) == 10365453215960309854u);
   CHECK(study_hash(TEN_SECONDS, vocoder_Spacing_erb, 16, 8, vocoder_Carrier_tone) == 12866974995799222243u);
 }
 
