@@ -383,6 +383,39 @@ fn buzz(size: Size) -> List<F32> {
   List.filled_by(size, at => F32((at + at * at / 64) % 50 - 25) / 1024.0)
 }
 
+const keep_all = Settings {
+  layout: Layout { ..ear, band_count: 16 },
+  frame_size: 128,
+  keep: 16,
+  seed: 7,
+}
+
+fn one_second_tone(offset: F64) -> List<F32> {
+  List.filled_by(16_000, at => F32(offset + 0.05 * (tau * F64(at) / 16.0).sin()))
+}
+
+test "an offset under a tone shows in neither the level nor the envelopes" {
+  made = run(one_second_tone(0.1), keep_all)
+  expect (made.report.level - 0.035355).abs() < 1e-6
+    and (rms(made.stimulus) - 0.035355).abs() < 1e-6
+  for at, channel in run(one_second_tone(0.0), keep_all).activity {
+    expect (made.activity[at].envelope - channel.envelope).abs() < 1e-6
+  }
+}
+
+test "a recording that holds only an offset is silent" {
+  recording = each(List.filled(16_000, F32(0.03)), [0.5])
+  made = run(recording, Settings { ..keep_all, keep: each(16, 0) })
+  expect made.stimulus.all(sample => sample == 0.0)
+  expect made.activity.all(channel => channel.envelope == 0.0)
+  expect made.report == Report { level: 0.0, gain: 1.0, peak: 0.0 }
+}
+
+test "the level of two samples is their distance from their mean" {
+  made = run([0.3, 0.1], keep_all)
+  expect (made.report.level - 0.1).abs() < 1e-7 and (rms(made.stimulus) - 0.1).abs() < 1e-7
+}
+
 fn expect_plain_answer(recording: [F32], settings: Settings) {
   made = run(recording, settings)
   for at, expected in plain.envelopes(recording, settings) {

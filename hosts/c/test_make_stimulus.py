@@ -163,6 +163,12 @@ class MakeStimulusTest(unittest.TestCase):
                         self.assertLess(rms(recording), 44)
                         self.assert_refused(options, 1, "too quiet")
 
+    def test_an_offset_does_not_raise_quiet_speech(self):
+        for offset in [0, 983]:
+            write_wav(self.recording, array.array("h", (round(x / 8) + offset for x in SPEECH)))
+            done = self.call("--seed 7")
+            self.assertEqual((done.returncode, done.stdout.split(",")[0]), (0, "level -43.4 dB"))
+
     def test_each_frame_keeps_its_strongest_enabled_channels(self):
         self.make("--keep 3 --disable 2 --disable 15")
         self.assertEqual(len(self.frames()), 250)
