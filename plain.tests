@@ -20,10 +20,20 @@ fn middle_and_half(frame: Int, frame_size: Int, size: Int) -> (F64, F64) {
   (F64(start) + half, half)
 }
 
+fn without_offset(recording: [F32]) -> List<F64> {
+  mean = recording.map(sample => F64(sample)).sum() / F64(recording.size)
+  recording.map(sample => F64(sample) - mean)
+}
+
+// Returns a recording's RMS level about its mean.
+pub fn level(recording: [F32]) -> F64 {
+  (without_offset(recording).map(sample => sample * sample).sum() / F64(recording.size)).sqrt()
+}
+
 // Returns the envelopes in the order of the activity.
 pub fn envelopes(recording: [F32], settings: Settings) -> List<F64> {
   signals = list_bands(settings.layout)
-    .map(band => filter_for(band, settings).apply(recording.map(sample => F64(sample))))
+    .map(band => filter_for(band, settings).apply(without_offset(recording)))
 
   var levels = List<F64>()
   for frame in 0..recording.size.ceil_div(settings.frame_size) {

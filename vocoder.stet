@@ -61,6 +61,7 @@ export fn vocode(
 
   // It's the samples as they're written, after rounding, that have the recording's level.
   claim if succeeds and level.has_sound(recording) { level.is_as_loud(stimulus, recording) }
+  claim if succeeds and not level.has_sound(recording) { level.is_of_silence(result) }
 
   claim if succeeds {
     analysis.follows_rules(

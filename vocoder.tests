@@ -147,8 +147,8 @@ test "a pause stays a pause" {
 test "the stimulus has the recording's level, however many channels are kept" {
   settings = Settings { ..keep_two, keep: each(1, 3, Int.max_value()), carrier: each(Carrier.all) }
   made = run(sweep(0.1), settings)
-  expect (rms(made.stimulus) / rms(sweep(0.1)) - 1.0).abs() < 1e-7
-  expect made.report.level.is_near(rms(sweep(0.1)), 1e-12)
+  expect (rms(made.stimulus) / plain.level(sweep(0.1)) - 1.0).abs() < 1e-7
+  expect made.report.level.is_near(plain.level(sweep(0.1)), 1e-12)
 }
 
 test "there's no limit on the gain, however little the enabled bands hold" {
@@ -162,8 +162,8 @@ test "there's no limit on the gain, however little the enabled bands hold" {
   )
   made = run(recording, settings)
   expect made.report.gain > 1e6
-  expect (rms(made.stimulus) / rms(recording) - 1.0).abs() < 1e-7
-  expect (made.report.level / rms(recording) - 1.0).abs() < 1e-12
+  expect (rms(made.stimulus) / plain.level(recording) - 1.0).abs() < 1e-7
+  expect (made.report.level / plain.level(recording) - 1.0).abs() < 1e-12
 }
 
 test "a seed repeats its stimulus, and another seed changes the sound but not the activity" {
@@ -256,10 +256,10 @@ test "nothing of a dropped channel is heard in its frame, even as the choice cha
   }
 }
 
-test "the noises of a one-sample stimulus don't cancel" {
+test "the noises of the shortest stimulus don't cancel" {
   layout = Layout { ..octaves, spacing: :greenwood }
   settings = Settings { layout, frame_size: 1, keep: 1, smear_db_per_band: 0.0, seed: 1 }
-  expect run([0.25], settings).stimulus[0].abs() == 0.25
+  expect rms(run([0.25, -0.25], settings).stimulus).is_near(0.25, 1e-7)
 }
 
 type BandCount = Int where 1 <= it <= 5
@@ -296,14 +296,46 @@ test "a quiet recording is matched whenever a channel can play" (
   recording = steps.map(step => F32(step) / 256.0 / F32(steps.size))
   settings = condition.settings()
   can_play = settings.keep > 0 and Set.of(settings.disabled).size < condition.band_count
-  if can_play or steps.all(step => step == 0) {
+  if can_play or steps.all(step => step == steps[0]) {
     stimulus = run(recording, settings).stimulus
     if not steps.is_empty() {
-      expect (rms(stimulus) - rms(recording)).abs() <= 1e-7 * rms(recording)
+      expect (rms(stimulus) - plain.level(recording)).abs() <= 1e-7 * plain.level(recording)
     }
   } else {
     expect run(recording, settings) fails :silent_stimulus
   }
+}
+
+test "adding a constant changes neither the level nor the envelopes" (
+  steps: List<i8>,
+  offset_steps: i16,
+  condition: Condition,
+) {
+  // The offset runs far past full scale, and an F32 holds each sum exactly.
+  recording = steps.map(step => F32(step) / 65_536.0)
+  shifted = recording.map(sample => sample + F32(offset_steps) / 256.0)
+  settings = condition.settings()
+  expected = run(recording, settings) catch reason {
+    expect reason == :silent_stimulus
+    expect run(shifted, settings) fails :silent_stimulus
+    return
+  }
+
+  made = run(shifted, settings)
+  expect (made.report.level - expected.report.level).abs() < 1e-12
+  for at, channel in made.activity {
+    expect (channel.envelope - expected.activity[at].envelope).abs() < 1e-12
+  }
+}
+
+test "any recording whose samples are all equal is a silent one" (
+  sample: Sample,
+  size: u8,
+  condition: Condition,
+) {
+  made = run(List.filled(size, F32(sample)), condition.settings())
+  expect made == run(List.filled(size, F32(0)), condition.settings())
+  expect made.activity.all(channel => channel.envelope == 0.0)
 }
 
 test "a recording is never accepted at the wrong level, however quiet it is" (
@@ -314,12 +346,12 @@ test "a recording is never accepted at the wrong level, however quiet it is" (
   // These run from below full scale down past the smallest F32, which is 2^-149.
   recording = steps.map(step => F32(F64(step) * F64(0.5).powi(12 + Int(halvings) * 5 / 8)))
   made = run(recording, condition.settings()) catch reason {
-    if reason is :too_quiet { expect rms(recording) < 1e-38 }
+    if reason is :too_quiet { expect plain.level(recording) < 1e-38 }
     return
   }
 
   if not steps.is_empty() {
-    expect (rms(made.stimulus) - rms(recording)).abs() <= 1e-6 * rms(recording)
+    expect (rms(made.stimulus) - plain.level(recording)).abs() <= 1e-6 * plain.level(recording)
   }
 }
 
@@ -333,7 +365,7 @@ test "any finite recording is matched, or refused for a true reason" (
       :would_clip(peak) => expect peak > 1.0 and peak.is_finite()
       :silent_stimulus =>
         expect settings.keep == 0 or Set.of(settings.disabled).size == condition.band_count
-      :too_quiet => expect rms(recording.map(sample => F32(sample))) < 1e-38
+      :too_quiet => expect plain.level(recording.map(sample => F32(sample))) < 1e-38
       else => panic("it was refused because {reason}")
     }
 
@@ -344,7 +376,7 @@ test "any finite recording is matched, or refused for a true reason" (
   level = made.report.level
   if not recording.is_empty() {
     expect (rms(made.stimulus) - level).abs() <= 1e-7 * level + 1.5e-45
-    expect (rms(recording.map(sample => F32(sample))) - level).abs() <= 1e-12 * level
+    expect (plain.level(recording.map(sample => F32(sample))) - level).abs() <= 1e-12 * level
     expect made.stimulus.map(sample => F64(sample).abs()).max() == made.report.peak
   }
 }
@@ -366,7 +398,7 @@ test "the most extreme bands that are allowed still make a stimulus" {
   (low_hz, high_hz) = each((0.02, 3999.98), (1000.0, 1000.03))
   layout = Layout { ..octaves, low_hz, high_hz, band_count: 1 }
   made = run(sweep(0.1), Settings { ..keep_two, layout, carrier: :tone })
-  expect (rms(made.stimulus) / rms(sweep(0.1)) - 1.0).abs() < 1e-7
+  expect (rms(made.stimulus) / plain.level(sweep(0.1)) - 1.0).abs() < 1e-7
 }
 
 // The ear-like bands that a study would use.
@@ -457,7 +489,7 @@ test "any condition gives what the plain vocoder gives" (
     layout: Layout { ..ear, band_count, spacing: condition.spacing },
   }
 
-  if settings.keep == 0 or Set.of(settings.disabled).size == band_count {
+  if size > 0 and (settings.keep == 0 or Set.of(settings.disabled).size == band_count) {
     expect run(buzz(Int(size) + 1), settings) fails :silent_stimulus
   } else {
     expect_plain_answer(buzz(Int(size) + 1), settings)

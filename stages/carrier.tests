@@ -31,6 +31,12 @@ test "noise is as strong at its ends as anywhere else" {
   expect 0.8 < power(firsts) < 1.2 and 0.8 < power(lasts) < 1.2
 }
 
+// If each were scaled to exactly 1 or -1, two bands' noises could cancel.
+test "a noise of one sample isn't scaled by that sample alone" {
+  var rng = random.new(each(0, 1, 2))
+  expect (band_noise(1, edit rng)[0].abs() - 1.0).abs() > 1e-6
+}
+
 // This noise's blocks begin every 8,192 samples, and a listener could hear a swell or a click
 // there.
 test "noise is steady and smooth where its blocks meet" {

@@ -25,6 +25,7 @@ pub fn match_to(recording: [F32], mix: [F64]) -> Matched fails Problem {
   }
 
   claim if succeeds and has_sound(recording) { is_as_loud(result.samples, recording) }
+  claim if not has_sound(recording) { succeeds and is_of_silence(result.report) }
 
   // Every sample is the mix's, times the one gain that's reported.
   claim if succeeds {
@@ -80,8 +81,13 @@ fn sound_energy(samples: [F32]) -> F64 { math.sum_of(samples, sample => F64(samp
 
 fn mix_energy(mix: [F64]) -> F64 { math.dot(mix, mix) }
 
+// Nobody can hear a recording whose samples are all equal.
 pub spec fn has_sound(recording: [F32]) -> Bool {
-  any sample in recording { sample != 0.0 }
+  any sample in recording { sample != recording[0] }
+}
+
+pub spec fn is_of_silence(report: Report) -> Bool {
+  report.level == 0.0 and report.gain == 1.0 and report.peak == 0.0
 }
 
 // Whether two sounds of one length have the same RMS level, to a part in a million.

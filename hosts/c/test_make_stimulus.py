@@ -37,6 +37,12 @@ def call_library(recording, condition, disabled):
     return report, [sample for [sample] in rows[: len(recording)]], rows[len(recording) :]
 
 
+def level_of(recording):
+    """Returns a recording's RMS level about its mean."""
+    mean = sum(recording) / len(recording)
+    return rms([sample - mean for sample in recording])
+
+
 def read_wav(path):
     with wave.open(str(path)) as file:
         return array.array("h", file.readframes(file.getnframes()))
@@ -82,7 +88,7 @@ class MakeStimulusTest(unittest.TestCase):
 
     def assert_same_level(self, stimulus, recording):
         self.assertEqual(len(stimulus), len(recording))
-        self.assertAlmostEqual(20 * math.log10(rms(stimulus) / rms(recording)), 0, delta=0.001)
+        self.assertAlmostEqual(20 * math.log10(rms(stimulus) / level_of(recording)), 0, delta=0.001)
 
     def assert_refused(self, options, code, message):
         self.stimulus.write_text("old stimulus")
@@ -157,11 +163,24 @@ class MakeStimulusTest(unittest.TestCase):
             for options in ["", "--tones --keep 1", "--smear 0", "--frame 8000"]:
                 with self.subTest(lowered_db=lowered_db, options=options):
                     if self.call(options).returncode == 0:
-                        self.assertTrue(10**-0.005 <= rms(self.make(options)) / rms(recording) <= 10**0.005)
+                        self.assertTrue(10**-0.005 <= rms(self.make(options)) / level_of(recording) <= 10**0.005)
                     else:
                         # Rounding moves a sample by half a step at most, which is 0.1 dB of 44 steps.
-                        self.assertLess(rms(recording), 44)
+                        self.assertLess(level_of(recording), 44)
                         self.assert_refused(options, 1, "too quiet")
+
+    def test_a_written_stimulus_has_the_recordings_level_whatever_its_offset(self):
+        for divisor, offset in itertools.product([1, 8, 200], [-20_000, -1, 40, 983]):
+            with self.subTest(divisor=divisor, offset=offset):
+                recording = array.array("h", (round(x / divisor) + offset for x in SPEECH[:8000]))
+                write_wav(self.recording, recording)
+                self.assertTrue(10**-0.005 <= rms(self.make()) / level_of(recording) <= 10**0.005)
+
+    def test_a_recording_of_only_an_offset_gives_silence(self):
+        for size, offset in itertools.product([1, 16_000], [-32_768, 1, 983]):
+            with self.subTest(size=size, offset=offset):
+                write_wav(self.recording, array.array("h", [offset]) * size)
+                self.assertTrue(self.make() == array.array("h", [0]) * size)
 
     def test_an_offset_does_not_raise_quiet_speech(self):
         for offset in [0, 983]:
