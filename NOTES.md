@@ -11,9 +11,14 @@ There are none.
 5. A stimulus has the level of its recording, and never clips. If it can't do both, it's refused.
 6. A refusal leaves my stimulus and activity buffers as they were.
 7. A band's noise stays in its band, so a channel that I disable leaves a hole.
+8. Adding a constant to a recording changes neither its level nor its envelopes, beyond rounding.
 
 ## Other rules
-- A frame keeps its full number of channels even in silence, where the lowest enabled ones win the tie.
+- A frame keeps its full number of channels even in silence. In a silent recording the lowest enabled
+  ones win the tie. In a pause, taking out the offset can leave envelopes as small as rounding errors,
+  and then those decide.
+- The offset is one number for the whole recording. So a recording that begins or ends away from its
+  mean, as one that drifts does, still has a step there, which its envelopes show.
 - Only exactly equal envelopes tie. For a tone on the edge between two bands, either may win.
 - A short last frame has a short fade, and one of a single sample has none. So the stimulus of a
   recording that's cut off in mid-sound may end abruptly too.
@@ -22,17 +27,18 @@ There are none.
 - Smearing doesn't reach a disabled channel, which is a dead region that plays nothing.
 - Smearing doesn't count against the number to keep. Channels are chosen first and smeared afterward,
   so more bands can sound than were kept.
-- The level is the unweighted RMS of the whole recording, with its pauses and whatever lies outside the
-  bands. So losing channels makes the rest louder.
+- Apart from the offset, the level is the unweighted RMS of the whole recording, with its pauses and
+  whatever lies outside the bands. So losing channels makes the rest louder.
 - The gain has no limit. If the enabled bands hold almost nothing, that's still raised to the
   recording's level, and only the report's gain shows it.
 - The seed changes only the carriers, and never the activity. Each band has a noise of its own. A band's
   carrier doesn't depend on which channels are kept, disabled or smeared, so conditions with one seed
   share their noise.
-- A silent or empty recording gives a silent or empty stimulus, with a gain of 1. A recording with sound
+- A recording whose samples are all equal is silent, even if it has only one. A silent or empty
+  recording gives a silent or empty stimulus, with a level of 0 and a gain of 1. A recording with sound
   is refused if no channel can play.
-- A recording so near the smallest float that rounding would move its stimulus's level by a part in a
-  million is refused as too quiet. That only happens at an RMS level under 1e-38.
+- A recording whose level is so near the smallest float that rounding would move its stimulus's by a
+  part in a million is refused as too quiet. That only happens at a level under 1e-38.
 - A sample of exactly -1 or 1 isn't clipping, and nor is a peak between samples. The recording itself
   may go beyond full scale, but may not hold an infinity or a NaN.
 - The bands must lie strictly between 0 Hz and half the sample rate. A band is refused if its filter

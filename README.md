@@ -2,7 +2,7 @@
 A channel vocoder for listening experiments, as a library that C programs call. It splits a recording
 into ear-like bands, keeps the strongest in each frame, and uses their envelopes to shape noise or
 tones. Channels can be disabled, or smeared into their neighbors. The stimulus has the recording's
-RMS level, and is refused if that would clip.
+RMS level, apart from any constant offset, and is refused if that would clip.
 
 ## Build it and try it
 ```sh
@@ -11,7 +11,7 @@ cc -O2 -iquote dist/c hosts/c/make_stimulus.c dist/c/libvocoder.a -pthread -lm -
 python3 hosts/c/sample_speech.py dist/speech.wav
 dist/make_stimulus --bands 16 --keep 4 --smear 12 --seed 7 dist/speech.wav dist/stimulus.wav dist/activity.csv
 ```
-That prints `level -25.3 dB, gain -0.4 dB, peak 0.349`. The caller takes any mono 16-bit PCM WAV file
+That prints `level -25.3 dB, gain -0.1 dB, peak 0.254`. The caller takes any mono 16-bit PCM WAV file
 in place of the synthetic speech, and lists its options when it's run with no arguments. For a study,
 write `stet release` in place of `stet build`, which proves the claims and runs the tests first.
 
@@ -68,6 +68,9 @@ With 22 noise bands at 48 kHz, a 3 s sentence took 0.1 s on one core, and ten mi
 800 MB.
 
 ## How the sound is made
+The recording's *offset*, which is the mean of all its samples, is left out first. Its *level* is its RMS
+about that mean. So a recording whose samples are all equal is a silent one.
+
 1. **Bands** are equally wide on the Greenwood, ERB, logarithmic or linear scale. Each is a Butterworth
    band-pass from a fourth-order prototype, run forward and backward. So it has no delay, is 3 dB down
    at its edges, and falls 48 dB an octave. There's no pre-emphasis, so apply any to the recording.
@@ -84,8 +87,8 @@ With 22 noise bands at 48 kHz, a 3 s sentence took 0.1 s on one core, and ten mi
 6. **One gain** brings the sum to the recording's level.
 
 ## Preparing a study
-- **Filter out hum and rumble first.** The level is the whole recording's, with its pauses and whatever
-  lies outside the bands. So hum and rumble count, and make the stimulus louder.
+- **Filter out hum and rumble first.** Apart from the offset, the level is the whole recording's, with
+  its pauses and whatever lies outside the bands. So hum and rumble count, and make the stimulus louder.
 - **Leave some headroom.** Only the samples are checked for clipping, and a converter's output can peak
   between them. One stimulus whose samples peaked at 0.996 reached 1.009. Keeping the report's peak
   under 0.7 leaves 3 dB.
@@ -127,8 +130,10 @@ that band with and without it, before the gain. The settings were 16 kHz, 16 Gre
   that were asked for, and never weakens a kept channel, is only tested.
 - **What's heard.** Each sample is the report's gain times a sum of carriers, each shaped by its own
   band's drives. A disabled band is never in that sum, and without smearing nor is one that the sample's
-  frame dropped. A frame with no drive is exactly silent, and so is the stimulus of a silent recording.
-  This is about which carriers play. How deep a hole that leaves is only tested.
+  frame dropped. A frame with no drive is exactly silent. This is about which carriers play. How deep a
+  hole that leaves is only tested.
+- **Silence.** A recording whose samples are all equal gives an exactly silent stimulus, with a level and
+  a peak of 0 and a gain of 1. That its envelopes are 0 is only tested.
 - **The carriers.** A band's carrier is made from its listed frequencies, its filter's ringing time, and
   the seed's generator for that band. So conditions with the same layout, kind of carrier, seed and
   length share their carriers. That what's made is noise that fills the band and stays in it, or a sine
@@ -137,8 +142,8 @@ that band with and without it, before the gain. The settings were 16 kHz, 16 Gre
   Bad settings, buffer sizes or samples are always refused as such. Good ones are refused only if the
   recording has sound, and the stimulus would be silent, would clip, or would miss the level once it's
   rounded to floats. A refusal for clipping gives the peak that the stimulus would have had. These are
-  only tested: which bands are too narrow to filter, adding up the energies, that the mix holds no
-  infinity or NaN, and that rounding can only spoil a level under 1e-38.
+  only tested: which bands are too narrow to filter, finding the offset, adding up the energies, that
+  the mix holds no infinity or NaN, and that rounding can only spoil a level under 1e-38.
 
 It's also proved that `vocoder_frame_count` gives just enough frames, and that `vocoder_list_bands` gives
 one band for each that was asked for, or refuses a bad layout for a true reason. It isn't proved that a
@@ -150,6 +155,7 @@ a part in a million. No envelope that's chosen by is NaN.
 **Only tested,** besides what's named above:
 - The bands' frequencies and filters, against their published formulas. Envelopes and stimuli of up to
   32 bands are compared with the plain vocoder in plain.tests.
+- That adding a constant to a recording changes neither its level nor its envelopes, beyond rounding.
 - That the level is within a part in ten million, unless the samples are near the smallest float, and the
   report's level and peak. A recording with sound is refused if no channel can play.
 - That a seed repeats every sample: against fixed hashes for up to 22 bands and ten seconds, on several

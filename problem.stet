@@ -25,8 +25,8 @@ pub type Problem =
   // At the recording's level the stimulus would have this peak, which is over 1. Dividing the
   // recording by a little more than that makes it fit.
   | would_clip(F64)
-  // The recording is so near the smallest float, with an RMS level under 1e-38, that the stimulus's
-  // samples can't hold its level.
+  // The recording's level about its mean is under 1e-38. That's so near the smallest float that the
+  // stimulus's samples can't hold it.
   | too_quiet
 
 Problem is Shown {

@@ -40,7 +40,8 @@ pub data Settings {
   seed: u64,
 }
 
-// Rebuilds a mono recording from its bands' envelopes. Full scale is -1 to 1.
+// Rebuilds a mono recording from its bands' envelopes. Full scale is -1 to 1. The recording's
+// offset, which is the mean of its samples, is left out of both its envelopes and its level.
 //
 // `stimulus` has to be the size of the recording, and `activity` has to have room for exactly
 // frame_count * band_count channels. Band b of frame f is written at f * band_count + b. No two of

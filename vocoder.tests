@@ -178,7 +178,7 @@ test "a seed repeats its stimulus, and another seed changes the sound but not th
 // notice. hosts/c/test_library.c expects the same ones from the optimized library.
 test "a seed's samples are the same in every build" {
   (carrier, expected) =
-    each((Carrier.noise, u64(6510193165782888878)), (Carrier.tone, u64(1995952784973674959)))
+    each((Carrier.noise, u64(7567413626675907099)), (Carrier.tone, u64(10573402059933427173)))
   sawtooth = List.filled_by(800, at => F32(at % 50 - 25) / 256.0)
   settings = Settings { ..keep_two, disabled: [1], smear_db_per_band: 12.0, carrier, seed: 2027 }
   expect hash_of(run(sawtooth, settings).stimulus) == expected
@@ -611,10 +611,10 @@ fn study_hash(spacing: Spacing, band_count: Int, keep: Int, carrier: Carrier) ->
 
 // These mustn't change without notice either, and hosts/c/test_library.c has them too.
 test study_hash {
-  :greenwood, 22, 22, :noise => 262008733598047209
-  :greenwood, 8, 8, :tone    => 3925164598388909047
-  :erb, 16, 8, :noise        => 11707509843318872732
-  :erb, 22, 22, :tone        => 13725450787610156020
-  :linear, 8, 4, :noise      => 10249094090881854385
-  :linear, 12, 1, :tone      => 4043945211229207859
+  :greenwood, 22, 22, :noise => 11386858761545099690
+  :greenwood, 8, 8, :tone    => 12857269570117834167
+  :erb, 16, 8, :noise        => 2251026511014018555
+  :erb, 22, 22, :tone        => 5914315110982873375
+  :linear, 8, 4, :noise      => 14618351280342850084
+  :linear, 12, 1, :tone      => 14337935089211308225
 }

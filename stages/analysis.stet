@@ -2,6 +2,7 @@
 
 import ./envelope { Framing }
 import ./filter { Filter }
+import ./offset
 import ./selection { Channel }
 import ./smear
 
@@ -35,9 +36,13 @@ pub fn measure_bands(recording: [F32], filters: [Filter], framing: Framing) -> L
 
   claim result.size == filters.size and every levels in result { levels.size == framing.count() }
 
+  // The filters take what's outside the recording as silence, so an offset would be a step at each
+  // end.
+  mean = offset.of(recording)
+
   // Bands are filtered one at a time, so that only their envelopes have to be held together.
   filters.map(
-    filter => envelope.measure(filter.apply(recording.map(sample => F64(sample))), framing)
+    filter => envelope.measure(filter.apply(recording.map(sample => F64(sample) - mean)), framing)
   )
 }
 

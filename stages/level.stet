@@ -2,10 +2,11 @@
 
 import math
 import ../problem { Problem }
+import ./offset
 
 // How a stimulus was matched to its recording.
 pub data Report {
-  // The RMS level of the recording, and so of the stimulus.
+  // The RMS level of the recording about its mean, and so the RMS level of the stimulus.
   level: F64,
   // The factor that the channels were raised by. A large one means that little was left in them.
   gain: F64,
@@ -44,12 +45,12 @@ pub fn match_to(recording: [F32], mix: [F64]) -> Matched fails Problem {
 
   claim if fails reason { mix_has(reason, recording, mix) }
 
-  if recording.all(sample => sample == 0.0) {
+  if recording.all(sample => sample == recording[0]) {
     silence = List.filled(recording.size, F32(0))
     return Matched { samples: silence, report: Report { level: 0.0, gain: 1.0, peak: 0.0 } }
   }
 
-  wanted_energy = sound_energy(recording)
+  wanted_energy = recording_energy(recording)
   energy = mix_energy(mix)
   if energy == 0.0 { fail :silent_stimulus }
   gain = wanted_energy.sqrt() / energy.sqrt()
@@ -66,7 +67,7 @@ pub fn match_to(recording: [F32], mix: [F64]) -> Matched fails Problem {
   if not samples.all(sample => -1.0 <= sample <= 1.0) { fail :would_clip(peak) }
 
   // Near the smallest F32, rounding is coarse enough to change the level, or to leave only zeros.
-  level_ratio = (sound_energy(samples) / wanted_energy).sqrt()
+  level_ratio = (stimulus_energy(samples) / wanted_energy).sqrt()
   if not 0.999_999 <= level_ratio <= 1.000_001 { fail :too_quiet }
 
   prove every at, sample in samples { sample == 0.0 or mix[at] != 0.0 } by {
@@ -77,7 +78,14 @@ pub fn match_to(recording: [F32], mix: [F64]) -> Matched fails Problem {
   Matched { samples, report: Report { level, gain, peak: F64(F32(peak)) } }
 }
 
-fn sound_energy(samples: [F32]) -> F64 { math.sum_of(samples, sample => F64(sample) * F64(sample)) }
+fn recording_energy(recording: [F32]) -> F64 {
+  mean = offset.of(recording)
+  math.sum_of(recording, sample => (F64(sample) - mean) * (F64(sample) - mean))
+}
+
+fn stimulus_energy(samples: [F32]) -> F64 {
+  math.sum_of(samples, sample => F64(sample) * F64(sample))
+}
 
 fn mix_energy(mix: [F64]) -> F64 { math.dot(mix, mix) }
 
@@ -90,14 +98,14 @@ pub spec fn is_of_silence(report: Report) -> Bool {
   report.level == 0.0 and report.gain == 1.0 and report.peak == 0.0
 }
 
-// Whether two sounds of one length have the same RMS level, to a part in a million.
+// Whether a stimulus's RMS level is its recording's about the mean, to a part in a million.
 pub spec fn is_as_loud(stimulus: [F32], recording: [F32]) -> Bool {
-  0.999_999 <= (sound_energy(stimulus) / sound_energy(recording)).sqrt() <= 1.000_001
+  0.999_999 <= (stimulus_energy(stimulus) / recording_energy(recording)).sqrt() <= 1.000_001
 }
 
 // The gain that gives the mix as much energy as the recording has.
 spec fn gain_for(recording: [F32], mix: [F64]) -> F64 {
-  sound_energy(recording).sqrt() / mix_energy(mix).sqrt()
+  recording_energy(recording).sqrt() / mix_energy(mix).sqrt()
 }
 
 // Whether this problem really keeps the mix from being matched to the recording.

@@ -1,5 +1,7 @@
+fn square(level: F32) -> List<F32> { [level, -level, level, -level] }
+
 test "one gain brings the mix to the recording's level" {
-  matched = match_to([0.25, -0.25, 0.25, -0.25], [0.0, -4.0, 0.0, 0.0])
+  matched = match_to(square(0.25), [0.0, -4.0, 0.0, 0.0])
   expect matched.samples == [0.0, -0.5, 0.0, 0.0]
   expect matched.report == Report { level: 0.25, gain: 0.125, peak: 0.5 }
 }
@@ -7,12 +9,12 @@ test "one gain brings the mix to the recording's level" {
 test "full scale is allowed, and the next number above it is refused" {
   sign = each(1.0, -1.0)
   mix = [0.0, 3.0 * sign, 0.0, 0.0]
-  expect match_to([0.5; 4], mix).samples[1] == F32(sign)
-  expect match_to([F32(0.5).nextafter(1.0); 4], mix) fails :would_clip(_)
+  expect match_to(square(0.5), mix).samples[1] == F32(sign)
+  expect match_to(square(F32(0.5).nextafter(1.0)), mix) fails :would_clip(_)
 }
 
 test "a refusal gives the peak that the stimulus would have had" {
-  _ = match_to([0.75; 4], [0.0, -1.0, 0.0, 0.0]) catch problem {
+  _ = match_to(square(0.75), [0.0, -1.0, 0.0, 0.0]) catch problem {
     expect problem == :would_clip(1.5)
     return
   }

@@ -105,9 +105,9 @@ static vocoder_Settings parse_options(int argc, char **argv) {
 }
 
 // The library matches floats. Rounding them to 16 bits shifts the level of a very quiet stimulus.
-static void check_written_level(Sound stimulus, Sound recording) {
+static void check_written_level(Sound stimulus, double level) {
   const double allowed_shift_db = 0.1;
-  double wanted = written_energy(recording);
+  double wanted = level * level * stimulus.size;
   if (wanted > 0 && fabs(10 * log10(written_energy(stimulus) / wanted)) > allowed_shift_db) {
     stop("refused", "the recording is too quiet for 16-bit samples to match its level");
   }
@@ -177,7 +177,7 @@ int main(int argc, char **argv) {
       vocoder_vocode((vocoder_F32Slice){recording.samples, recording.size}, &settings,
                      (vocoder_MutableF32Slice){stimulus.samples, stimulus.size}, activity);
   if (report.kind == vocoder_ReportOrProblem_failed) stop_refused(report.failed);
-  check_written_level(stimulus, recording);
+  check_written_level(stimulus, report.ok.level);
 
   // The output files are opened only now, so that a refusal leaves them untouched too.
   file = open_file(stimulus_path, "wb");

@@ -27,7 +27,7 @@ static const vocoder_Layout octaves = {
 };
 
 // The hashes that vocoder.tests expects of the same trial.
-static const uint64_t noise_hash = 6510193165782888878u, tone_hash = 1995952784973674959u;
+static const uint64_t noise_hash = 7567413626675907099u, tone_hash = 10573402059933427173u;
 
 typedef struct {
   vocoder_Settings settings;
@@ -97,17 +97,17 @@ static uint64_t study_hash(size_t size, vocoder_Spacing spacing, int band_count,
 }
 
 static void test_a_studys_conditions_give_the_known_samples(void) {
-  CHECK(study_hash(SAMPLES, vocoder_Spacing_greenwood, 22, 22, vocoder_Carrier_noise) == 262008733598047209u);
-  CHECK(study_hash(SAMPLES, vocoder_Spacing_greenwood, 8, 8, vocoder_Carrier_tone) == 3925164598388909047u);
-  CHECK(study_hash(SAMPLES, vocoder_Spacing_erb, 16, 8, vocoder_Carrier_noise) == 11707509843318872732u);
-  CHECK(study_hash(SAMPLES, vocoder_Spacing_erb, 22, 22, vocoder_Carrier_tone) == 13725450787610156020u);
-  CHECK(study_hash(SAMPLES, vocoder_Spacing_linear, 8, 4, vocoder_Carrier_noise) == 10249094090881854385u);
-  CHECK(study_hash(SAMPLES, vocoder_Spacing_linear, 12, 1, vocoder_Carrier_tone) == 4043945211229207859u);
+  CHECK(study_hash(SAMPLES, vocoder_Spacing_greenwood, 22, 22, vocoder_Carrier_noise) == 11386858761545099690u);
+  CHECK(study_hash(SAMPLES, vocoder_Spacing_greenwood, 8, 8, vocoder_Carrier_tone) == 12857269570117834167u);
+  CHECK(study_hash(SAMPLES, vocoder_Spacing_erb, 16, 8, vocoder_Carrier_noise) == 2251026511014018555u);
+  CHECK(study_hash(SAMPLES, vocoder_Spacing_erb, 22, 22, vocoder_Carrier_tone) == 5914315110982873375u);
+  CHECK(study_hash(SAMPLES, vocoder_Spacing_linear, 8, 4, vocoder_Carrier_noise) == 14618351280342850084u);
+  CHECK(study_hash(SAMPLES, vocoder_Spacing_linear, 12, 1, vocoder_Carrier_tone) == 14337935089211308225u);
 }
 
 static void test_a_long_recording_gives_the_known_samples(void) {
-  CHECK(study_hash(TEN_SECONDS, vocoder_Spacing_greenwood, 22, 8, vocoder_Carrier_noise) == 10365453215960309854u);
-  CHECK(study_hash(TEN_SECONDS, vocoder_Spacing_erb, 16, 8, vocoder_Carrier_tone) == 12866974995799222243u);
+  CHECK(study_hash(TEN_SECONDS, vocoder_Spacing_greenwood, 22, 8, vocoder_Carrier_noise) == 3732144645438935761u);
+  CHECK(study_hash(TEN_SECONDS, vocoder_Spacing_erb, 16, 8, vocoder_Carrier_tone) == 2163800316262415768u);
 }
 
 static void test_a_seed_gives_the_known_samples(void) {
