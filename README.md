@@ -64,8 +64,8 @@ the same time. Bad numbers and wrong buffer sizes are refused. But overlapping b
 carrier that isn't one of the header's, or a lack of memory aborts the process, unless the call is
 inside `vocoder_TRY`.
 
-With 22 noise bands at 48 kHz, a 3 s sentence took 0.1 s on one core, and ten minutes took 28 s and
-800 MB.
+With 22 noise bands at 48 kHz, a 3 s sentence took 0.14 s on one core, and ten minutes took 20 s and
+600 MB.
 
 ## How the sound is made
 The recording's *offset*, which is the mean of all its samples, is left out first. Its *level* is its RMS
