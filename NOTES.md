@@ -10,8 +10,9 @@ There are none.
 4. The same recording, settings and seed give me every sample again, exactly.
 5. A stimulus has the level of its recording, and never clips. If it can't do both, it's refused.
 6. A refusal leaves my stimulus and activity buffers as they were.
-7. A band's noise stays in its band, so a channel that I disable leaves a hole.
+7. A channel's noise stays in its place, so one that I disable leaves a hole there.
 8. Adding a constant to a recording changes neither its level nor its envelopes, beyond rounding.
+9. Where a channel plays never changes its envelope, whether it's kept, or its drive.
 
 ## Other rules
 - A frame keeps its full number of channels even in silence. In a silent recording the lowest enabled
@@ -31,9 +32,11 @@ There are none.
   whatever lies outside the bands. So losing channels makes the rest louder.
 - The gain has no limit. If the enabled bands hold almost nothing, that's still raised to the
   recording's level, and only the report's gain shows it.
-- The seed changes only the carriers, and never the activity. Each band has a noise of its own. A band's
-  carrier doesn't depend on which channels are kept, disabled or smeared, so conditions with one seed
-  share their noise.
+- Smearing counts channels of distance, even across a gap between their places.
+- The seed changes only the carriers, and never the activity. Each channel has a noise of its own.
+  Conditions with the same places, seed, sample rate and length share their carriers, whatever bands feed
+  them and whichever channels are kept, disabled or smeared. A place's center depends on the spacing, so
+  to share tones they need the same spacing too.
 - A recording whose samples are all equal is silent, even if it has only one. A silent or empty
   recording gives a silent or empty stimulus, with a level of 0 and a gain of 1. A recording with sound
   is refused if no channel can play.
@@ -43,6 +46,16 @@ There are none.
   may go beyond full scale, but may not hold an infinity or a NaN.
 - The bands must lie strictly between 0 Hz and half the sample rate. A band is refused if its filter
   would ring for more than 2^22 samples, as one narrower than about 0.12 Hz does at 48 kHz.
+- I may list two or more rising edges in place of a range and a count. Beside them, each of `low_hz`,
+  `high_hz` and `band_count` must agree with them exactly or be 0, which is how C leaves a field out. In
+  the same way, an empty list of edges or of places means that none were given.
+- A channel plays in its band, unless I give a place for every channel. Places may touch or leave gaps,
+  but may not overlap or be out of order. A finite shift moves their edges and centers along the cochlea.
+- Every place must meet a band's limits both before and after the shift, even if its channel is disabled.
+  The refusal names the lowest channel whose place misses them at either time. A fault in the bands is
+  reported before one in the places, and a place that misses the limits before an overlap.
+- A shift of 0 changes no sample. Nor does giving evenly spaced bands back as edges or as places, exactly
+  as they were listed, even with tones.
 - A 16-bit file matches the level within 0.1 dB. The caller rounds the stimulus without dither, and
   refuses one that would miss by more, as happens to speech below about -85 dB full scale. A refusal
   leaves its output files alone.
