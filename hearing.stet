@@ -17,7 +17,7 @@ pub fn carriers(
   seed: u64,
   size: Size,
 ) -> List<List<F64>> {
-  require filters.size == layout.band_count
+  require filters.size == layout.count()
 
   claim never panics
   claim result.size == filters.size and every made in result { made.size == size }

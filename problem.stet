@@ -1,8 +1,9 @@
 // Why a call was refused.
 pub type Problem =
-  // The frequencies don't satisfy 0 < low_hz < high_hz < sample_rate_hz / 2.
+  // The frequencies don't satisfy 0 < low_hz < high_hz < sample_rate_hz / 2. With edges, those are
+  // the first and the last.
   | bad_frequency_range
-  // band_count is less than 1.
+  // There are no edges, and band_count is less than 1.
   | bad_band_count
   // The band with this index is too narrow to filter, or too near 0 Hz or half the sample rate.
   | unusable_band(Int)
@@ -28,6 +29,10 @@ pub type Problem =
   // The recording's level about its mean is under 1e-38. That's so near the smallest float that the
   // stimulus's samples can't hold it.
   | too_quiet
+  // There's only one edge, or one isn't above the edge before it.
+  | bad_edges
+  // There are edges, and low_hz, high_hz or band_count is neither 0 nor what they make it.
+  | contradicted_edges
 
 Problem is Shown {
   fn text(self) -> Text {
@@ -45,6 +50,8 @@ Problem is Shown {
       :silent_stimulus => "the kept channels are silent, so they can't match the recording's level"
       :would_clip(peak) => "matching the level would clip, at {peak.to_fixed(3)} of full scale"
       :too_quiet => "the recording is too quiet for a float's samples to match its level"
+      :bad_edges => "the bands need at least two edges, each above the one before"
+      :contradicted_edges => "the bands' range or count contradicts their edges"
     }
   }
 }

@@ -44,8 +44,8 @@ pub data Settings {
 // offset, which is the mean of its samples, is left out of both its envelopes and its level.
 //
 // `stimulus` has to be the size of the recording, and `activity` has to have room for exactly
-// frame_count * band_count channels. Band b of frame f is written at f * band_count + b. No two of
-// the buffers may overlap. If the call is refused, it writes nothing.
+// one channel for each band of each frame. With n bands, band b of frame f is written at f * n + b.
+// No two of the buffers may overlap. If the call is refused, it writes nothing.
 export fn vocode(
   recording: [F32],
   settings: Settings,
@@ -68,7 +68,7 @@ export fn vocode(
     analysis.follows_rules(
       activity,
       recording.size.ceil_div(settings.frame_size),
-      settings.layout.band_count,
+      settings.layout.count(),
       rules_of(settings),
     )
   }
@@ -105,7 +105,7 @@ export fn vocode(
 
   // Nothing spills into a frame whose channels are all at rest.
   claim if succeeds {
-    count = settings.layout.band_count
+    count = settings.layout.count()
     every at, sample in stimulus {
       first = at / settings.frame_size * count
       sample == 0.0 or any band in 0..count { activity[first + band].drive != 0.0 }
@@ -159,8 +159,15 @@ export fn list_bands(layout: Layout) -> List<Band> fails Problem {
   }
 
   claim if succeeds {
-    result.size == layout.band_count
+    result.size == layout.count()
       and every index, band in result { identical(band, layout.band(index)) }
+  }
+
+  // Edges that were given come back as exactly those numbers.
+  claim if succeeds and not layout.edges_hz.is_empty() {
+    result.size == layout.edges_hz.size - 1 and every index, band in result {
+      band.low_hz == layout.edges_hz[index] and band.high_hz == layout.edges_hz[index + 1]
+    }
   }
 
   List.filled_by(design_filters(layout).size, index => layout.band(index))
@@ -170,7 +177,7 @@ export fn list_bands(layout: Layout) -> List<Band> fails Problem {
 export fn explain(refusal: Problem) -> Text { "{refusal}" }
 
 fn design_filters(layout: Layout) -> List<Filter> fails Problem {
-  claim if succeeds { result.size == layout.band_count >= 1 }
+  claim if succeeds { result.size == layout.count() >= 1 }
   claim if succeeds {
     every index, made in result {
       Filter.design(layout.band(index), layout.sample_rate_hz) is some(wanted)
@@ -187,7 +194,7 @@ fn design_filters(layout: Layout) -> List<Filter> fails Problem {
 
   // The list grows as it goes, so that an absurd band_count is refused before it uses any memory.
   var filters = List<Filter>()
-  for index in 0..layout.band_count {
+  for index in 0..layout.count() {
     band = layout.band(index)
     filters.push(Filter.design(band, layout.sample_rate_hz) else fail :unusable_band(index))
   }
@@ -202,7 +209,7 @@ fn framing_for(sample_count: Size, frame_size: Int) -> Framing fails Problem {
 fn Settings.rules(self) -> Rules fails Problem {
   if @keep < 0 { fail :bad_keep }
   for band in @disabled {
-    if not 0 <= band < @layout.band_count { fail :no_such_band(band) }
+    if not 0 <= band < @layout.count() { fail :no_such_band(band) }
   }
 
   if @smear_db_per_band is some(slope) and (slope.is_nan() or slope < 0.0) { fail :bad_smear }
@@ -224,7 +231,7 @@ fn synthesize(
   framing: Framing,
   settings: Settings,
 ) -> List<F64> {
-  require filters.size == settings.layout.band_count
+  require filters.size == settings.layout.count()
   require activity.size == framing.count() * filters.size
   proved require analysis.follows_rules(activity, framing.count(), filters.size, rules_of(settings))
 

@@ -37,6 +37,8 @@ test explain {
   :silent_stimulus     => "the kept channels are silent, so they can't match the recording's level"
   :would_clip(1.25)    => "matching the level would clip, at 1.250 of full scale"
   :too_quiet           => "the recording is too quiet for a float's samples to match its level"
+  :bad_edges           => "the bands need at least two edges, each above the one before"
+  :contradicted_edges  => "the bands' range or count contradicts their edges"
 }
 
 const keep_two = Settings { layout: octaves, frame_size: 80, keep: 2, seed: 1 }
@@ -45,7 +47,7 @@ const stale_channel = Channel { envelope: 9.0, is_enabled: false, is_kept: true,
 data Run { stimulus: List<F32>, activity: List<Channel>, report: Report }
 
 fn run(recording: [F32], settings: Settings) -> Run {
-  channel_count = frame_count(recording.size, settings.frame_size) * settings.layout.band_count
+  channel_count = frame_count(recording.size, settings.frame_size) * settings.layout.count()
   var stimulus = List.filled(recording.size, F32(9))
   var activity = List.filled(channel_count, stale_channel)
   report = vocode(recording, settings, edit stimulus, edit activity)
@@ -500,7 +502,7 @@ test "any condition gives what the plain vocoder gives" (
 fn carrier_heard(recording: [F32], band: Int, settings: Settings) -> List<F64> {
   require settings.frame_size == 1
 
-  count = settings.layout.band_count
+  count = settings.layout.count()
   others = List.filled_by(count, other => other).filter(other => other != band)
   made = run(recording, Settings { ..settings, keep: 1, disabled: others, smear_db_per_band: none })
   List.filled_by(
@@ -617,4 +619,48 @@ test study_hash {
   :erb, 22, 22, :tone        => 5914315110982873375
   :linear, 8, 4, :noise      => 14618351280342850084
   :linear, 12, 1, :tone      => 14337935089211308225
+}
+
+fn with_edges(edges_hz: [F64], spacing: Spacing = :logarithmic) -> Layout {
+  Layout { sample_rate_hz: 16_000.0, spacing, edges_hz }
+}
+
+fn one_second_sine(hz: F64) -> List<F32> {
+  List.filled_by(16_000, at => F32(0.1 * (tau * hz * F64(at) / 16_000.0).sin()))
+}
+
+const implant_edges = [
+  188.0, 313.0, 438.0, 563.0, 688.0, 813.0, 938.0, 1063.0, 1188.0, 1313.0, 1563.0, 1813.0, 2063.0,
+  2313.0, 2688.0, 3063.0, 3563.0, 4063.0, 4688.0, 5313.0, 6063.0, 6938.0, 7938.0,
+]
+
+test "an implant's table gives its bands, and a sine is kept in the one that holds it" {
+  (spacing, center_hz) = each((Spacing.linear, 1438.0), (Spacing.greenwood, 1433.1))
+  layout = with_edges(implant_edges, spacing)
+  listed = list_bands(layout)
+  expect listed.size == 22 and listed[9].low_hz == 1313.0 and listed[9].high_hz == 1563.0
+  expect (listed[9].center_hz - center_hz).abs() < 0.05
+
+  made = run(one_second_sine(1438.0), Settings { layout, frame_size: 128, keep: 1, seed: 7 })
+  expect made.activity.chunks(22).all(frame => frame[9].is_kept)
+  expect (made.activity[60 * 22 + 9].envelope - 0.0707).abs() < 0.00005
+}
+
+test "bad edges are refused, and nothing is written" {
+  layouts: List<(Layout, Problem)> = [
+    (with_edges([500.0]), :bad_edges),
+    (with_edges([500.0, 500.0, 1000.0]), :bad_edges),
+    (with_edges([500.0, 8000.0]), :bad_frequency_range),
+    (with_edges([250.0, 500.0, 500.01, 1000.0]), :unusable_band(1)),
+    (Layout { ..octaves, edges_hz: [200.0, 3200.0] }, :contradicted_edges),
+  ]
+  for (layout, reason) in layouts {
+    expect refusal(sweep(0.1), Settings { ..keep_two, layout }) == reason
+  }
+}
+
+test "the edges say which bands there are to disable" {
+  layout = with_edges([250.0, 500.0, 1000.0, 2000.0, 4000.0])
+  expect run(sweep(0.1), Settings { ..keep_two, layout, disabled: [3] }) succeeds
+  expect refusal(sweep(0.1), Settings { ..keep_two, layout, disabled: [4] }) == :no_such_band(4)
 }

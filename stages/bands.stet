@@ -2,7 +2,7 @@
 
 import ../problem { Problem }
 
-// The scale on which all the bands are equally wide.
+// The scale on which a range's bands are equally wide, and a center is halfway between two edges.
 pub type Spacing =
   // Distance along the human cochlea (Greenwood, 1990).
   | greenwood
@@ -13,40 +13,95 @@ pub type Spacing =
   // Hertz.
   | linear
 
-// How to divide the frequencies from low_hz to high_hz.
+// The bands. Give either a range and a count, for bands that are equally wide, or their edges.
 pub data Layout {
   sample_rate_hz: F64,
-  low_hz: F64,
-  high_hz: F64,
-  band_count: Int,
+  low_hz: F64 = 0.0,
+  high_hz: F64 = 0.0,
+  band_count: Int = 0,
   spacing: Spacing,
+  // If there are any, band b runs from edge b to edge b + 1. Then each of low_hz, high_hz and
+  // band_count has to be 0, or agree with them.
+  edges_hz: List<F64> = [],
 }
 
 // A band's center is halfway between its edges on the spacing's scale.
 pub data Band { low_hz: F64, center_hz: F64, high_hz: F64 }
 
-pub fn Layout.check(self) fails Problem {
-  claim if succeeds { @band_count >= 1 }
+// A range of frequencies, divided into equal steps along a scale.
+pub data Division { low_hz: F64, high_hz: F64, count: Int, spacing: Spacing }
 
-  is_in_order = 0.0 < @low_hz < @high_hz < @sample_rate_hz / 2.0
+// Returns how many bands there are.
+pub fn Layout.count(self) -> Int {
+  if @edges_hz.is_empty() { @band_count } else { @edges_hz.size - 1 }
+}
+
+pub fn Layout.check(self) fails Problem {
+  claim if succeeds { @count() >= 1 }
+
+  if not @edges_hz.is_empty() { @check_edges() }
+
+  whole = @division()
+  is_in_order = 0.0 < whole.low_hz < whole.high_hz < @sample_rate_hz / 2.0
   if not (is_in_order and @sample_rate_hz.is_finite()) { fail :bad_frequency_range }
-  if @band_count < 1 { fail :bad_band_count }
+  if whole.count < 1 { fail :bad_band_count }
+}
+
+fn Layout.check_edges(self) fails Problem {
+  if @edges_hz.size < 2 { fail :bad_edges }
+  for at in 1..@edges_hz.size {
+    if not @edges_hz[at - 1] < @edges_hz[at] { fail :bad_edges }
+  }
+
+  whole = @division()
+  if @low_hz != 0.0 and @low_hz != whole.low_hz { fail :contradicted_edges }
+  if @high_hz != 0.0 and @high_hz != whole.high_hz { fail :contradicted_edges }
+  if @band_count != 0 and @band_count != whole.count { fail :contradicted_edges }
 }
 
 // Returns one band of a layout that has passed `check`. Band 0 is the lowest.
 pub fn Layout.band(self, index: Int) -> Band {
-  require 0 <= index < @band_count
+  require 0 <= index < @count()
+
+  if @edges_hz.is_empty() { return @division().band(index) }
+  @division().band_between(index, @edges_hz[index], @edges_hz[index + 1])
+}
+
+// Returns the range and the count, whether they were given or follow from the edges.
+fn Layout.division(self) -> Division {
+  Division {
+    low_hz: @edges_hz.first() else @low_hz,
+    high_hz: @edges_hz.last() else @high_hz,
+    count: @count(),
+    spacing: @spacing,
+  }
+}
+
+fn Division.band(self, index: Int) -> Band {
+  require 0 <= index < @count
 
   Band {
     low_hz: if index == 0 { @low_hz } else { @hz_at(F64(index)) },
     center_hz: @hz_at(F64(index) + 0.5),
-    high_hz: if index == @band_count - 1 { @high_hz } else { @hz_at(F64(index + 1)) },
+    high_hz: if index == @count - 1 { @high_hz } else { @hz_at(F64(index + 1)) },
   }
 }
 
-// Returns the frequency that's this many bands above low_hz.
-fn Layout.hz_at(self, bands_up: F64) -> F64 {
-  fraction = bands_up / F64(@band_count)
+// Returns the band with these edges, to stand in place of the step at `index`.
+pub fn Division.band_between(self, index: Int, low_hz: F64, high_hz: F64) -> Band {
+  require 0 <= index < @count
+
+  // The two ways to find a center round differently. A step whose edges are given back keeps its
+  // own, so that its tone has exactly the same samples.
+  step = @band(index)
+  is_step = step.low_hz == low_hz and step.high_hz == high_hz
+  alone = Division { low_hz, high_hz, count: 1, spacing: @spacing }
+  Band { low_hz, center_hz: if is_step { step.center_hz } else { alone.hz_at(0.5) }, high_hz }
+}
+
+// Returns the frequency that's this many steps above low_hz.
+fn Division.hz_at(self, steps_up: F64) -> F64 {
+  fraction = steps_up / F64(@count)
   offset = log_offset_hz(@spacing) else return @low_hz + (@high_hz - @low_hz) * fraction
   (@low_hz + offset) * ((@high_hz + offset) / (@low_hz + offset)).pow(fraction) - offset
 }

@@ -49,3 +49,61 @@ test "a range that's empty, or outside what the sample rate can carry, is refuse
 }
 
 expect speech_layout(:erb, 0).check() fails :bad_band_count
+
+fn with_edges(spacing: Spacing, edges_hz: [F64]) -> Layout {
+  Layout { sample_rate_hz: 16_000.0, spacing, edges_hz }
+}
+
+test "a band has exactly its given edges, and its center is halfway on the published scale" {
+  spacing = each(Spacing.all)
+  edges = [0.1, 188.0, 313.3, 314.0, 7938.0]
+  for index in 0..4 {
+    band = with_edges(spacing, edges).band(index)
+    expect band.low_hz == edges[index] and band.high_hz == edges[index + 1]
+
+    halfway = (position(spacing, band.low_hz) + position(spacing, band.high_hz)) / 2.0
+    expect position(spacing, band.center_hz).is_near(halfway, 1e-9)
+  }
+}
+
+test "even bands are exactly the same when their edges are given back" {
+  even = speech_layout(each(Spacing.all), each(1, 7, 16, 22))
+  listed = List.filled_by(even.band_count, index => even.band(index))
+  given = with_edges(even.spacing, listed.map(band => band.low_hz) + [even.high_hz])
+  expect List.filled_by(given.count(), index => given.band(index)) == listed
+}
+
+test "edges have to rise, and lie inside what the sample rate can carry" {
+  (edges, reason): (List<F64>, Problem) = each(
+    ([500.0], :bad_edges),
+    ([500.0, 500.0, 1000.0], :bad_edges),
+    ([500.0, 2000.0, 1000.0], :bad_edges),
+    ([1000.0, 500.0], :bad_edges),
+    ([500.0, F64.nan(), 1000.0], :bad_edges),
+    ([500.0, 8000.0], :bad_frequency_range),
+    ([500.0, F64.infinity()], :bad_frequency_range),
+    ([0.0, 500.0], :bad_frequency_range),
+    ([], :bad_frequency_range),
+  )
+  expect with_edges(:greenwood, edges).check() fails refusal and refusal == reason
+}
+
+test "a range or a count beside the edges has to agree with them" {
+  good = Layout {
+    ..with_edges(:erb, [250.0, 300.0, 1000.0]),
+    low_hz: each(0.0, 250.0),
+    high_hz: each(0.0, 1000.0),
+    band_count: each(0, 2),
+  }
+
+  expect good.check() succeeds
+
+  bad = each(
+    Layout { ..good, low_hz: 250.001 },
+    Layout { ..good, low_hz: F64.nan() },
+    Layout { ..good, high_hz: 300.0 },
+    Layout { ..good, band_count: 3 },
+    Layout { ..good, band_count: -1 },
+  )
+  expect bad.check() fails :contradicted_edges
+}

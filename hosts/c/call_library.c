@@ -20,7 +20,8 @@ int main(int argc, char **argv) {
   assert(argc >= FIRST_DISABLED);
   for (int at = FIRST_DISABLED; at < argc; at++) disabled[at - FIRST_DISABLED] = atoi(argv[at]);
   vocoder_Settings settings = {
-      .layout = {atof(argv[1]), atof(argv[2]), atof(argv[3]), atoi(argv[4]), atoi(argv[5])},
+      .layout = {.sample_rate_hz = atof(argv[1]), .low_hz = atof(argv[2]), .high_hz = atof(argv[3]),
+                 .band_count = atoi(argv[4]), .spacing = atoi(argv[5])},
       .frame_size = atoi(argv[6]),
       .keep = atoi(argv[7]),
       .smear_db_per_band = {.is_some = strcmp(argv[8], "None") != 0, .value = atof(argv[8])},
