@@ -2,29 +2,30 @@
 
 import random
 import ./stages/analysis { Rules }
-import ./stages/bands { Layout }
+import ./stages/bands { Band }
 import ./stages/carrier { Carrier }
 import ./stages/envelope { Framing }
 import ./stages/filter { Filter }
 import ./stages/selection { Channel }
 
-// Each band's carrier. It doesn't depend on what's kept, disabled or smeared, or on the recording
-// apart from its size.
+// Each channel's carrier. It doesn't depend on the band that feeds it, on what's kept, disabled or
+// smeared, or on the recording apart from its size.
 pub fn carriers(
-  filters: [Filter],
-  layout: Layout,
+  places: [Band],
+  sample_rate_hz: F64,
   kind: Carrier,
   seed: u64,
   size: Size,
 ) -> List<List<F64>> {
-  require filters.size == layout.count()
+  require every place in places { Filter.design(place, sample_rate_hz) is not none }
 
   claim never panics
-  claim result.size == filters.size and every made in result { made.size == size }
+  claim result.size == places.size and every made in result { made.size == size }
 
-  List.filled_by(filters.size, band => {
-    rng = random.stream(seed, band)
-    carrier.make(kind, layout.band(band), layout.sample_rate_hz, filters[band].ring, size, rng)
+  List.filled_by(places.size, channel => {
+    filter = Filter.design(places[channel], sample_rate_hz) else panic("it's required to have one")
+    rng = random.stream(seed, channel)
+    carrier.make(kind, places[channel], sample_rate_hz, filter.ring, size, rng)
   })
 }
 

@@ -7,7 +7,7 @@ import math { tau }
 import random
 import ./stages/carrier
 import ./stages/filter { Filter }
-import ./vocoder { Band, Channel, Settings, list_bands }
+import ./vocoder { Band, Channel, Settings, Spacing, list_bands }
 
 fn filter_for(band: Band, settings: Settings) -> Filter {
   Filter.design(band, settings.layout.sample_rate_hz) else panic("a listed band has a filter")
@@ -53,13 +53,33 @@ pub fn envelopes(recording: [F32], settings: Settings) -> List<F64> {
   levels
 }
 
+// Returns where each channel plays.
+fn places(settings: Settings) -> List<Band> {
+  if settings.placement.places.is_empty() { return list_bands(settings.layout) }
+  settings.placement.places.map(place => Band {
+    low_hz: place.low_hz,
+    center_hz: halfway(place.low_hz, place.high_hz, settings.layout.spacing),
+    high_hz: place.high_hz,
+  })
+}
+
+// Halfway on a logarithm's scale is the geometric mean of what it's the logarithm of.
+fn halfway(low: F64, high: F64, spacing: Spacing) -> F64 {
+  match spacing {
+    :greenwood => 165.4 * (((low / 165.4 + 0.88) * (high / 165.4 + 0.88)).sqrt() - 0.88)
+    :erb => (((0.00437 * low + 1.0) * (0.00437 * high + 1.0)).sqrt() - 1.0) / 0.00437
+    :logarithmic => (low * high).sqrt()
+    :linear => (low + high) / 2.0
+  }
+}
+
 // Returns the sum of the shaped carriers, before the gain that matches its level.
 pub fn mix(activity: [Channel], size: Size, settings: Settings) -> List<F64> {
-  bands = list_bands(settings.layout)
+  played = places(settings)
   var samples = List.filled(size, 0.0)
-  for index, band in bands {
-    drives = activity.chunks(bands.size).map(frame => frame[index].drive)
-    for at, source in carrier_of(index, band, size, settings) {
+  for index, place in played {
+    drives = activity.chunks(played.size).map(frame => frame[index].drive)
+    for at, source in carrier_of(index, place, size, settings) {
       samples[at] += source * faded(drives, at, settings.frame_size, size)
     }
   }
@@ -67,15 +87,15 @@ pub fn mix(activity: [Channel], size: Size, settings: Settings) -> List<F64> {
   samples
 }
 
-fn carrier_of(index: Int, band: Band, size: Size, settings: Settings) -> List<F64> {
+fn carrier_of(index: Int, place: Band, size: Size, settings: Settings) -> List<F64> {
   var rng = random.stream(settings.seed, index)
   if settings.carrier is :noise {
-    ring = filter_for(band, settings).ring
-    return carrier.noise(band, settings.layout.sample_rate_hz, ring, size, edit rng)
+    ring = filter_for(place, settings).ring
+    return carrier.noise(place, settings.layout.sample_rate_hz, ring, size, edit rng)
   }
 
   phase = tau * rng.float()
-  step = tau * band.center_hz / settings.layout.sample_rate_hz
+  step = tau * place.center_hz / settings.layout.sample_rate_hz
   List.filled_by(size, at => F64(2).sqrt() * (phase + step * F64(at)).sin())
 }
 

@@ -33,6 +33,13 @@ pub type Problem =
   | bad_edges
   // There are edges, and low_hz, high_hz or band_count is neither 0 nor what they make it.
   | contradicted_edges
+  // There are places, but not one for each band.
+  | wrong_place_count
+  // This is the lowest channel whose place doesn't satisfy 0 < low_hz < high_hz < sample_rate_hz /
+  // 2, or would be unusable as a band.
+  | unusable_place(Int)
+  // This channel's place begins below the end of the one before it.
+  | place_out_of_order(Int)
 
 Problem is Shown {
   fn text(self) -> Text {
@@ -52,6 +59,11 @@ Problem is Shown {
       :too_quiet => "the recording is too quiet for a float's samples to match its level"
       :bad_edges => "the bands need at least two edges, each above the one before"
       :contradicted_edges => "the bands' range or count contradicts their edges"
+      :wrong_place_count => "there must be exactly one place for each channel"
+      :unusable_place(channel) =>
+        "channel {channel}'s place is too narrow, or isn't clear of 0 Hz and half the sample rate"
+      :place_out_of_order(channel) =>
+        "channel {channel}'s place begins below the end of the one before it"
     }
   }
 }

@@ -14,6 +14,8 @@ spec fn input_has(
   match reason {
     :bad_frequency_range | :bad_band_count | :unusable_band(_) | :bad_edges | :contradicted_edges =>
       layout_has(reason, layout)
+    :wrong_place_count | :unusable_place(_) | :place_out_of_order(_) =>
+      placement_has(reason, layout, settings.placement)
     :bad_frame_size => settings.frame_size < 1
     :bad_keep => settings.keep < 0
     :no_such_band(band) => settings.disabled.has(band) and not 0 <= band < layout.count()
@@ -51,10 +53,32 @@ spec fn layout_has(reason: Problem, layout: Layout) -> Bool {
   }
 }
 
+spec fn placement_has(reason: Problem, layout: Layout, placement: Placement) -> Bool {
+  given = placement.places
+  match reason {
+    :wrong_place_count => given.size != 0 and given.size != layout.count()
+    :unusable_place(channel) => placement.fits(layout)
+      and 0 <= channel < layout.count()
+      and not is_usable(layout, placement, channel)
+      and every lower in 0..channel { is_usable(layout, placement, lower) }
+    :place_out_of_order(channel) =>
+      1 <= channel < given.size and given[channel].low_hz < given[channel - 1].high_hz
+    else => false
+  }
+}
+
+// Whether a channel's place meets the limits on a band.
+spec fn is_usable(layout: Layout, placement: Placement, channel: Int) -> Bool {
+  require placement.fits(layout), 0 <= channel < layout.count()
+
+  Filter.design(placement.place(layout, channel), layout.sample_rate_hz) is not none
+}
+
 // Whether this problem is really there in the sound that good arguments make.
 spec fn sound_has(reason: Problem, recording: [F32], settings: Settings) -> Bool {
   filters = design_filters(settings.layout) catch _ { return false }
+  played = list_places(settings.layout, settings.placement) catch _ { return false }
   framing = framing_for(recording.size, settings.frame_size) catch _ { return false }
   activity = analysis.analyze(recording, filters, framing, rules_of(settings))
-  level.mix_has(reason, recording, synthesize(activity, filters, framing, settings))
+  level.mix_has(reason, recording, synthesize(activity, played, framing, settings))
 }

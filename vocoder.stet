@@ -13,12 +13,15 @@ import ./stages/carrier
 import ./stages/envelope { FrameSize, Framing }
 import ./stages/filter { Filter }
 import ./stages/level
+import ./stages/places
 import ./stages/selection
 
 pub type Problem = problem.Problem
 pub type Spacing = bands.Spacing
 pub type Layout = bands.Layout
 pub type Band = bands.Band
+pub type Place = places.Place
+pub type Placement = places.Placement
 pub type Carrier = carrier.Carrier
 pub type Channel = selection.Channel
 pub type Report = level.Report
@@ -38,6 +41,7 @@ pub data Settings {
   smear_db_per_band: F64? = none,
   carrier: Carrier = :noise,
   seed: u64,
+  placement: Placement = Placement {},
 }
 
 // Rebuilds a mono recording from its bands' envelopes. Full scale is -1 to 1. The recording's
@@ -80,12 +84,20 @@ export fn vocode(
     analysis.has_envelopes(activity, framing.count(), measured)
   }
 
+  // Where the channels play changes nothing in the activity, since none of this reads the
+  // placement.
+  claim if succeeds {
+    framing = Framing { sample_count: recording.size, frame_size: settings.frame_size }
+    filters = design_filters(settings.layout)
+    identical(activity, analysis.analyze(recording, filters, framing, rules_of(settings)))
+  }
+
   // The stimulus is one gain times the channels that may be heard, and has nothing else in it.
   claim if succeeds {
     framing = Framing { sample_count: recording.size, frame_size: settings.frame_size }
     carriers = hearing.carriers(
-      design_filters(settings.layout),
-      settings.layout,
+      list_places(settings.layout, settings.placement),
+      settings.layout.sample_rate_hz,
       settings.carrier,
       settings.seed,
       recording.size,
@@ -126,6 +138,7 @@ export fn vocode(
   }
 
   filters = design_filters(settings.layout)
+  played = list_places(settings.layout, settings.placement)
   framing = framing_for(recording.size, settings.frame_size)
   rules = settings.rules()
   if stimulus.size != recording.size { fail :wrong_stimulus_size }
@@ -133,7 +146,7 @@ export fn vocode(
   if recording.find_where(sample => not sample.is_finite()) is some(at) { fail :bad_sample(at) }
 
   channels = analysis.analyze(recording, filters, framing, rules)
-  matched = level.match_to(recording, synthesize(channels, filters, framing, settings))
+  matched = level.match_to(recording, synthesize(channels, played, framing, settings))
 
   stimulus.copy_from(matched.samples)
   activity.copy_from(channels)
@@ -171,6 +184,51 @@ export fn list_bands(layout: Layout) -> List<Band> fails Problem {
   }
 
   List.filled_by(design_filters(layout).size, index => layout.band(index))
+}
+
+// Returns the place where each channel plays, from the lowest to the highest. It refuses the same
+// layouts and placements that vocode does.
+export fn list_places(layout: Layout, placement: Placement) -> List<Band> fails Problem {
+  claim if fails reason {
+    layout_has(reason, layout) or placement_has(reason, layout, placement)
+  }
+
+  claim if succeeds {
+    every reason: Problem {
+      not layout_has(reason, layout) and not placement_has(reason, layout, placement)
+    }
+  }
+
+  claim if succeeds {
+    result.size == layout.count() and every channel, place in result {
+      identical(place, placement.place(layout, channel))
+        and Filter.design(place, layout.sample_rate_hz) is not none
+    }
+  }
+
+  // No channel plays where the sample rate would fold its sound back onto another's.
+  claim if succeeds {
+    every place in result {
+      0.0 < place.low_hz < place.high_hz < layout.sample_rate_hz / 2.0
+    }
+  }
+
+  count = design_filters(layout).size
+  if not placement.fits(layout) { fail :wrong_place_count }
+
+  var listed = List<Band>()
+  for channel in 0..count {
+    place = placement.place(layout, channel)
+    if Filter.design(place, layout.sample_rate_hz) is none { fail :unusable_place(channel) }
+    listed.push(place)
+  }
+
+  given = placement.places
+  for channel in 1..given.size {
+    if given[channel].low_hz < given[channel - 1].high_hz { fail :place_out_of_order(channel) }
+  }
+
+  listed
 }
 
 // Describes a problem in English.
@@ -224,67 +282,64 @@ spec fn rules_of(settings: Settings) -> Rules {
   }
 }
 
-// Adds up each band's carrier, shaped by its channel's drive.
+// Adds up each channel's carrier, made for the place where it's played and shaped by its drive.
 fn synthesize(
   activity: [Channel],
-  filters: [Filter],
+  played: [Band],
   framing: Framing,
   settings: Settings,
 ) -> List<F64> {
-  require filters.size == settings.layout.count()
-  require activity.size == framing.count() * filters.size
-  proved require analysis.follows_rules(activity, framing.count(), filters.size, rules_of(settings))
+  require every place in played {
+    Filter.design(place, settings.layout.sample_rate_hz) is not none
+  }
+
+  require activity.size == framing.count() * played.size
+  proved require analysis.follows_rules(activity, framing.count(), played.size, rules_of(settings))
 
   claim result.size == framing.sample_count
   claim every at, sample in result {
-    first = at / framing.frame_size * filters.size
-    sample == 0.0 or any band in 0..filters.size { activity[first + band].drive != 0.0 }
+    first = at / framing.frame_size * played.size
+    sample == 0.0 or any band in 0..played.size { activity[first + band].drive != 0.0 }
   }
 
   spec carriers = hearing.carriers(
-    filters, settings.layout, settings.carrier, settings.seed, framing.sample_count,
+    played, settings.layout.sample_rate_hz, settings.carrier, settings.seed, framing.sample_count,
   )
   claim every at, sample in result {
     identical(
       sample,
-      hearing.heard(carriers, activity, rules_of(settings), framing, at, filters.size),
+      hearing.heard(carriers, activity, rules_of(settings), framing, at, played.size),
     )
   }
 
   size = framing.sample_count
-  layout = settings.layout
+  sample_rate_hz = settings.layout.sample_rate_hz
   var mix = List.filled(size, 0.0)
-  for band, band_filter in filters {
+  for band, place in played {
     // The mix holds the bands below this one, and nothing else.
     invariant every at, sample in mix {
       identical(sample, hearing.heard(carriers, activity, rules_of(settings), framing, at, band))
     }
 
     invariant every at, sample in mix {
-      first = at / framing.frame_size * filters.size
+      first = at / framing.frame_size * played.size
       sample == 0.0 or any lower in 0..band { activity[first + lower].drive != 0.0 }
     }
 
     // Each band has a generator of its own, so its carrier is the same whatever the others do.
     rng = random.stream(settings.seed, band)
-    source = carrier.make(
-      settings.carrier,
-      layout.band(band),
-      layout.sample_rate_hz,
-      band_filter.ring,
-      size,
-      rng,
-    )
-    drives = List.filled_by(framing.count(), frame => activity[frame * filters.size + band].drive)
+    filter = Filter.design(place, sample_rate_hz) else panic("a listed place has a filter")
+    source = carrier.make(settings.carrier, place, sample_rate_hz, filter.ring, size, rng)
+    drives = List.filled_by(framing.count(), frame => activity[frame * played.size + band].drive)
 
     // add_shaped passes over the frames with no drive, and a band that can't be heard has none.
     prove identical(source, carriers[band])
-    spec channels = hearing.channels_of(activity, filters.size, framing, band)
+    spec channels = hearing.channels_of(activity, played.size, framing, band)
     prove identical(drives, channels.map(channel => channel.drive))
     prove every frame, channel in channels {
       hearing.may_be_heard(channel, band, rules_of(settings)) or channel.drive == 0.0
     } by {
-      prove identical(channel, activity[frame * filters.size..(frame + 1) * filters.size][band])
+      prove identical(channel, activity[frame * played.size..(frame + 1) * played.size][band])
     }
 
     envelope.add_shaped(edit mix, source, drives, framing)

@@ -24,21 +24,24 @@ test "the narrowest band at 48 kHz is about 0.12 Hz wide" {
 }
 
 test explain {
-  :bad_frequency_range => "the bands must lie above 0 Hz and below half the sample rate"
-  :bad_band_count      => "there must be at least one band"
-  :unusable_band(3)    => "band 3 is too narrow, or too near 0 Hz or half the sample rate"
-  :bad_frame_size      => "a frame must have at least one sample"
-  :bad_keep            => "the number of channels to keep can't be negative"
-  :no_such_band(-1)    => "there's no band -1 to disable"
-  :bad_smear           => "smearing must fall by 0 or more decibels a band"
-  :wrong_stimulus_size => "the stimulus buffer must be the size of the recording"
-  :wrong_activity_size => "the activity buffer must have a channel for each band of each frame"
-  :bad_sample(7)       => "sample 7 of the recording isn't a finite number"
-  :silent_stimulus     => "the kept channels are silent, so they can't match the recording's level"
-  :would_clip(1.25)    => "matching the level would clip, at 1.250 of full scale"
-  :too_quiet           => "the recording is too quiet for a float's samples to match its level"
-  :bad_edges           => "the bands need at least two edges, each above the one before"
-  :contradicted_edges  => "the bands' range or count contradicts their edges"
+  :bad_frequency_range   => "the bands must lie above 0 Hz and below half the sample rate"
+  :bad_band_count        => "there must be at least one band"
+  :unusable_band(3)      => "band 3 is too narrow, or too near 0 Hz or half the sample rate"
+  :bad_frame_size        => "a frame must have at least one sample"
+  :bad_keep              => "the number of channels to keep can't be negative"
+  :no_such_band(-1)      => "there's no band -1 to disable"
+  :bad_smear             => "smearing must fall by 0 or more decibels a band"
+  :wrong_stimulus_size   => "the stimulus buffer must be the size of the recording"
+  :wrong_activity_size   => "the activity buffer must have a channel for each band of each frame"
+  :bad_sample(7)         => "sample 7 of the recording isn't a finite number"
+  :silent_stimulus       => "the kept channels are silent, so they can't match the recording's level"
+  :would_clip(1.25)      => "matching the level would clip, at 1.250 of full scale"
+  :too_quiet             => "the recording is too quiet for a float's samples to match its level"
+  :bad_edges             => "the bands need at least two edges, each above the one before"
+  :contradicted_edges    => "the bands' range or count contradicts their edges"
+  :wrong_place_count     => "there must be exactly one place for each channel"
+  :unusable_place(3)     => "channel 3's place is too narrow, or isn't clear of 0 Hz and half the sample rate"
+  :place_out_of_order(3) => "channel 3's place begins below the end of the one before it"
 }
 
 const keep_two = Settings { layout: octaves, frame_size: 80, keep: 2, seed: 1 }
@@ -629,6 +632,8 @@ fn one_second_sine(hz: F64) -> List<F32> {
   List.filled_by(16_000, at => F32(0.1 * (tau * hz * F64(at) / 16_000.0).sin()))
 }
 
+const octave_edges = [250.0, 500.0, 1000.0, 2000.0, 4000.0]
+
 const implant_edges = [
   188.0, 313.0, 438.0, 563.0, 688.0, 813.0, 938.0, 1063.0, 1188.0, 1313.0, 1563.0, 1813.0, 2063.0,
   2313.0, 2688.0, 3063.0, 3563.0, 4063.0, 4688.0, 5313.0, 6063.0, 6938.0, 7938.0,
@@ -660,7 +665,116 @@ test "bad edges are refused, and nothing is written" {
 }
 
 test "the edges say which bands there are to disable" {
-  layout = with_edges([250.0, 500.0, 1000.0, 2000.0, 4000.0])
+  layout = with_edges(octave_edges)
   expect run(sweep(0.1), Settings { ..keep_two, layout, disabled: [3] }) succeeds
   expect refusal(sweep(0.1), Settings { ..keep_two, layout, disabled: [4] }) == :no_such_band(4)
+}
+
+fn placed_at(ranges: [(F64, F64)]) -> Placement {
+  Placement { places: ranges.map(((low_hz, high_hz)) => Place { low_hz, high_hz }) }
+}
+
+const gapped = [(500.0, 1000.0), (1000.0, 1500.0), (3000.0, 4000.0), (4000.0, 6000.0)]
+
+test "places are listed as they were given, and by default are the bands" {
+  layout = with_edges(octave_edges, :linear)
+  expect list_places(layout, Placement {}) == list_bands(layout)
+
+  listed = list_places(layout, placed_at(gapped))
+  expect listed.map(place => (place.low_hz, place.high_hz)) == gapped
+  expect listed.map(place => place.center_hz) == [750.0, 1250.0, 3500.0, 5000.0]
+}
+
+// Checks that listing the places and making a stimulus are both refused, with nothing written.
+fn expect_refused(layout: Layout, placement: Placement, reason: Problem, disabled: [Int] = []) {
+  expect list_places(layout, placement) fails listed and listed == reason
+
+  settings = Settings { ..keep_two, layout, placement, disabled }
+  expect refusal(sweep(0.1), settings, channels: 10 * layout.count()) == reason
+}
+
+test "there has to be one place for each channel" {
+  ranges = each(copy gapped[..3], copy gapped[..] + [(6000.0, 7000.0)])
+  expect_refused(with_edges(octave_edges), placed_at(ranges), :wrong_place_count)
+}
+
+test "places may not overlap or be out of order" {
+  second = each((800.0, 1500.0), (899.999, 1500.0), (400.0, 900.0), (100.0, 400.0))
+  layout = with_edges([250.0, 500.0, 1000.0])
+  expect_refused(layout, placed_at([(400.0, 900.0), second]), :place_out_of_order(1))
+}
+
+test "the lowest place that misses a band's limits is named, even if its channel is disabled" {
+  bad = each(
+    (0.0, 1500.0),
+    (1000.0, 8000.0),
+    (17_000.0, 18_000.0),
+    (1500.0, 1000.0),
+    (1000.0, 1000.01),
+    (1000.0, F64.nan()),
+  )
+  placement = placed_at([gapped[0], bad, gapped[2], bad])
+  expect_refused(with_edges(octave_edges), placement, :unusable_place(1), each(List<Int>(), [1]))
+}
+
+test "a bad band is refused as a band, wherever it would play" {
+  layout = with_edges([250.0, 500.0, 500.01, 1000.0, 2000.0])
+  expect_refused(
+    layout,
+    each(Placement {}, placed_at(gapped), placed_at(gapped[..3])),
+    :unusable_band(1),
+  )
+}
+
+test "a place has the same carrier whatever band feeds it" {
+  var rng = random.new(1)
+  hiss = List.filled_by(16_000, _ => F32((rng.float() - 0.5) / 50.0))
+  layout = with_edges([1000.0, 2000.0])
+  own = Settings { layout, frame_size: 1, keep: 1, carrier: each(Carrier.all), seed: 7 }
+
+  // The second band's filter rings for longer than the recording lasts.
+  feeding = with_edges(each([250.0, 500.0], [250.0, 252.0]))
+  moved = Settings { ..own, layout: feeding, placement: placed_at([(1000.0, 2000.0)]) }
+  expected = carrier_heard(hiss, 0, own)
+  for at, sample in carrier_heard(hiss, 0, moved) { expect (sample - expected[at]).abs() < 1e-5 }
+}
+
+test "even bands give the same samples as their own edges or places" {
+  even = Settings { ..keep_all, keep: 8, carrier: each(Carrier.all) }
+  listed = list_bands(even.layout)
+  layout = with_edges(listed.map(band => band.low_hz) + [7000.0], :greenwood)
+  placement = placed_at(listed.map(band => (band.low_hz, band.high_hz)))
+  expect list_bands(layout) == listed and list_places(even.layout, placement) == listed
+
+  expected = run(buzz(800), even)
+  expect run(buzz(800), Settings { ..even, layout }) == expected
+  expect run(buzz(800), Settings { ..even, placement }) == expected
+}
+
+// One channel's place, as the gap below it and its width.
+data Electrode { gap: u8, width: Width }
+
+fn placement_of(electrodes: [Electrode]) -> Placement {
+  var ranges = List<(F64, F64)>(), top = 200.0
+  for electrode in electrodes {
+    low_hz = top + F64(electrode.gap)
+    top = low_hz + F64(electrode.width)
+    ranges.push((low_hz, top))
+  }
+
+  placed_at(ranges)
+}
+
+test "any places give what the plain vocoder gives, and leave the activity as it was" (
+  condition: Condition,
+  electrodes: [Electrode; 5],
+) {
+  unplaced = condition.settings()
+  settings = Settings { ..unplaced, placement: placement_of(electrodes[..condition.band_count]) }
+  if settings.keep == 0 or Set.of(settings.disabled).size == condition.band_count {
+    expect run(buzz(200), settings) fails :silent_stimulus
+  } else {
+    expect_plain_answer(buzz(200), settings)
+    expect run(buzz(200), settings).activity == run(buzz(200), unplaced).activity
+  }
 }

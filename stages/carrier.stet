@@ -1,4 +1,4 @@
-// Makes the steady sound that a band's envelope shapes.
+// Makes the steady sound that a channel's drive shapes. Here a band is the place where it plays.
 
 import math { pi, tau }
 import random
@@ -7,9 +7,9 @@ import ./filter { Ring }
 import ./fourier { Complex }
 
 pub type Carrier =
-  // Noise that fills the band.
+  // Noise that fills the channel's place.
   | noise
-  // A sine at the band's center, whose starting phase comes from the seed.
+  // A sine at the center of the channel's place, whose starting phase comes from the seed.
   | tone
 
 // Returns one band's carrier. `ring` is how long that band's filter rings for.

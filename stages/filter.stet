@@ -27,9 +27,13 @@ pub type Filter {
 // The transfer function gain * (1 - z^-2) / (1 + a1 * z^-1 + a2 * z^-2).
 type Section { gain: F64, a1: F64, a2: F64 }
 
-// Returns none if the band is so narrow, or so near 0 Hz or half the sample rate, that its filter
-// would ring for more than max_ring samples.
+// Returns none unless the band lies between 0 Hz and half the sample rate. It's none too if the
+// band is so narrow, or so near either of those, that its filter would ring for over max_ring
+// samples.
 pub fn Filter.design(band: Band, sample_rate_hz: F64) -> Filter? {
+  // The tangents repeat, so a band outside this range could get the filter of one inside it.
+  if not 0.0 < band.low_hz < band.high_hz < sample_rate_hz / 2.0 { return none }
+
   // The bilinear transform bends frequencies, so the edges are first bent the other way.
   low = (band.low_hz / sample_rate_hz * pi).tan()
   high = (band.high_hz / sample_rate_hz * pi).tan()

@@ -59,3 +59,8 @@ test "a band that would ring almost forever has no filter" {
   (low_hz, high_hz) = each((1000.0, 1000.01), (1000.0, 1000.0), (1e-300, 100.0), (100.0, 7999.9999))
   expect design(low_hz, high_hz) is none
 }
+
+test "a band that the sample rate can't carry has no filter" {
+  (low_hz, high_hz) = each((17_000.0, 18_000.0), (-15_000.0, -14_000.0), (1000.0, 18_000.0))
+  expect design(low_hz, high_hz) is none
+}
