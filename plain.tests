@@ -55,6 +55,19 @@ pub fn envelopes(recording: [F32], settings: Settings) -> List<F64> {
 
 // Returns where each channel plays.
 fn places(settings: Settings) -> List<Band> {
+  mm = settings.placement.shift_mm
+  unshifted_places(settings).map(place => Band {
+    low_hz: moved(place.low_hz, mm),
+    center_hz: moved(place.center_hz, mm),
+    high_hz: moved(place.high_hz, mm),
+  })
+}
+
+fn moved(hz: F64, mm: F64) -> F64 {
+  if mm == 0.0 { hz } else { (hz + 145.552) * F64(10).pow(0.06 * mm) - 145.552 }
+}
+
+fn unshifted_places(settings: Settings) -> List<Band> {
   if settings.placement.places.is_empty() { return list_bands(settings.layout) }
   settings.placement.places.map(place => Band {
     low_hz: place.low_hz,

@@ -35,11 +35,13 @@ pub type Problem =
   | contradicted_edges
   // There are places, but not one for each band.
   | wrong_place_count
-  // This is the lowest channel whose place doesn't satisfy 0 < low_hz < high_hz < sample_rate_hz /
-  // 2, or would be unusable as a band.
+  // This is the lowest channel whose place, before or after the shift, would be unusable as a band
+  // or doesn't satisfy 0 < low_hz < high_hz < sample_rate_hz / 2.
   | unusable_place(Int)
   // This channel's place begins below the end of the one before it.
   | place_out_of_order(Int)
+  // shift_mm is infinite or NaN.
+  | bad_shift
 
 Problem is Shown {
   fn text(self) -> Text {
@@ -61,9 +63,10 @@ Problem is Shown {
       :contradicted_edges => "the bands' range or count contradicts their edges"
       :wrong_place_count => "there must be exactly one place for each channel"
       :unusable_place(channel) =>
-        "channel {channel}'s place is too narrow, or isn't clear of 0 Hz and half the sample rate"
+        "channel {channel}'s place is too narrow, too low or too high, before or after any shift"
       :place_out_of_order(channel) =>
         "channel {channel}'s place begins below the end of the one before it"
+      :bad_shift => "the places' shift must be a finite number of millimeters"
     }
   }
 }

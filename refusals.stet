@@ -14,7 +14,7 @@ spec fn input_has(
   match reason {
     :bad_frequency_range | :bad_band_count | :unusable_band(_) | :bad_edges | :contradicted_edges =>
       layout_has(reason, layout)
-    :wrong_place_count | :unusable_place(_) | :place_out_of_order(_) =>
+    :wrong_place_count | :unusable_place(_) | :place_out_of_order(_) | :bad_shift =>
       placement_has(reason, layout, settings.placement)
     :bad_frame_size => settings.frame_size < 1
     :bad_keep => settings.keep < 0
@@ -63,15 +63,17 @@ spec fn placement_has(reason: Problem, layout: Layout, placement: Placement) -> 
       and every lower in 0..channel { is_usable(layout, placement, lower) }
     :place_out_of_order(channel) =>
       1 <= channel < given.size and given[channel].low_hz < given[channel - 1].high_hz
+    :bad_shift => not placement.shift_mm.is_finite()
     else => false
   }
 }
 
-// Whether a channel's place meets the limits on a band.
+// Whether a channel's place meets the limits on a band, both before and after the shift.
 spec fn is_usable(layout: Layout, placement: Placement, channel: Int) -> Bool {
   require placement.fits(layout), 0 <= channel < layout.count()
 
-  Filter.design(placement.place(layout, channel), layout.sample_rate_hz) is not none
+  Filter.design(placement.unshifted(layout, channel), layout.sample_rate_hz) is not none
+    and Filter.design(placement.place(layout, channel), layout.sample_rate_hz) is not none
 }
 
 // Whether this problem is really there in the sound that good arguments make.

@@ -206,6 +206,17 @@ export fn list_places(layout: Layout, placement: Placement) -> List<Band> fails 
     }
   }
 
+  // Without a shift, the places are exactly those that were given, or else the bands.
+  claim if succeeds and placement.shift_mm == 0.0 {
+    every channel, place in result {
+      if placement.places.get(channel) is some(given) {
+        place.low_hz == given.low_hz and place.high_hz == given.high_hz
+      } else {
+        identical(place, layout.band(channel))
+      }
+    }
+  }
+
   // No channel plays where the sample rate would fold its sound back onto another's.
   claim if succeeds {
     every place in result {
@@ -215,11 +226,15 @@ export fn list_places(layout: Layout, placement: Placement) -> List<Band> fails 
 
   count = design_filters(layout).size
   if not placement.fits(layout) { fail :wrong_place_count }
+  if not placement.shift_mm.is_finite() { fail :bad_shift }
 
   var listed = List<Band>()
   for channel in 0..count {
     place = placement.place(layout, channel)
-    if Filter.design(place, layout.sample_rate_hz) is none { fail :unusable_place(channel) }
+    for range in [placement.unshifted(layout, channel), place] {
+      if Filter.design(range, layout.sample_rate_hz) is none { fail :unusable_place(channel) }
+    }
+
     listed.push(place)
   }
 

@@ -40,8 +40,9 @@ test explain {
   :bad_edges             => "the bands need at least two edges, each above the one before"
   :contradicted_edges    => "the bands' range or count contradicts their edges"
   :wrong_place_count     => "there must be exactly one place for each channel"
-  :unusable_place(3)     => "channel 3's place is too narrow, or isn't clear of 0 Hz and half the sample rate"
+  :unusable_place(3)     => "channel 3's place is too narrow, too low or too high, before or after any shift"
   :place_out_of_order(3) => "channel 3's place begins below the end of the one before it"
+  :bad_shift             => "the places' shift must be a finite number of millimeters"
 }
 
 const keep_two = Settings { layout: octaves, frame_size: 80, keep: 2, seed: 1 }
@@ -670,8 +671,8 @@ test "the edges say which bands there are to disable" {
   expect refusal(sweep(0.1), Settings { ..keep_two, layout, disabled: [4] }) == :no_such_band(4)
 }
 
-fn placed_at(ranges: [(F64, F64)]) -> Placement {
-  Placement { places: ranges.map(((low_hz, high_hz)) => Place { low_hz, high_hz }) }
+fn placed_at(ranges: [(F64, F64)], shift_mm: F64 = 0.0) -> Placement {
+  Placement { places: ranges.map(((low_hz, high_hz)) => Place { low_hz, high_hz }), shift_mm }
 }
 
 const gapped = [(500.0, 1000.0), (1000.0, 1500.0), (3000.0, 4000.0), (4000.0, 6000.0)]
@@ -754,7 +755,7 @@ test "even bands give the same samples as their own edges or places" {
 // One channel's place, as the gap below it and its width.
 data Electrode { gap: u8, width: Width }
 
-fn placement_of(electrodes: [Electrode]) -> Placement {
+fn placement_of(electrodes: [Electrode], shift_mm: F64) -> Placement {
   var ranges = List<(F64, F64)>(), top = 200.0
   for electrode in electrodes {
     low_hz = top + F64(electrode.gap)
@@ -762,19 +763,102 @@ fn placement_of(electrodes: [Electrode]) -> Placement {
     ranges.push((low_hz, top))
   }
 
-  placed_at(ranges)
+  placed_at(ranges, shift_mm)
 }
 
-test "any places give what the plain vocoder gives, and leave the activity as it was" (
+test "any placement gives what the plain vocoder gives, and leaves the activity as it was" (
   condition: Condition,
   electrodes: [Electrode; 5],
+  has_places: Bool,
+  shift_steps: i8,
 ) {
   unplaced = condition.settings()
-  settings = Settings { ..unplaced, placement: placement_of(electrodes[..condition.band_count]) }
+
+  // These places all have room to move by the 0.8 mm that the steps reach.
+  count = if has_places { condition.band_count } else { 0 }
+  placement = placement_of(electrodes[..count], F64(shift_steps) / 160.0)
+  settings = Settings { ..unplaced, placement }
   if settings.keep == 0 or Set.of(settings.disabled).size == condition.band_count {
     expect run(buzz(200), settings) fails :silent_stimulus
   } else {
     expect_plain_answer(buzz(200), settings)
     expect run(buzz(200), settings).activity == run(buzz(200), unplaced).activity
   }
+}
+
+test "a shift moves each edge and center along the cochlea" {
+  layout = with_edges(octave_edges)
+  edges = [453.1, 831.5, 1588.3, 3101.9, 6129.0]
+  for channel, place in list_places(layout, Placement { shift_mm: 3.0 }) {
+    expect (place.low_hz - edges[channel]).abs() < 0.1
+    expect (place.center_hz - [609.9, 1145.0, 2215.2, 4355.7][channel]).abs() < 0.1
+    expect (place.high_hz - edges[channel + 1]).abs() < 0.1
+  }
+
+  lowered = list_places(layout, Placement { shift_mm: -1.0 })[0]
+  expect (lowered.low_hz - 199.0).abs() < 0.05 and (lowered.high_hz - 416.7).abs() < 0.05
+}
+
+test "a sine is kept by its band, and its tone plays at the shifted center" {
+  made = run(one_second_sine(700.0), Settings {
+    layout: with_edges(octave_edges),
+    frame_size: 128,
+    keep: 1,
+    carrier: :tone,
+    seed: 7,
+    placement: Placement { shift_mm: 3.0 },
+  })
+
+  expect made.activity.chunks(4).all(frame => frame[1].is_kept)
+  expect (rms(made.stimulus) - 0.070711).abs() < 5e-7
+
+  near = [1135.0 / 16_000.0, 1155.0 / 16_000.0]
+  expect spectrum.shares_between(made.stimulus.map(sample => F64(sample)), near)[0] > 0.98
+}
+
+test "a shift of 0 moves nothing, even by rounding" {
+  layout = with_edges([0.1, 100.1, 1000.1], each(Spacing.all))
+  expect list_places(layout, Placement { shift_mm: each(0.0, -0.0) }) == list_bands(layout)
+}
+
+test "a shift needs room, even for a channel that's disabled" {
+  usual = keep_all.layout
+  expect (list_places(usual, Placement { shift_mm: 0.9 })[15].high_hz - 7946.1).abs() < 0.05
+
+  (shift_mm, channel) = each((1.0, 15), (3.0, 14), (-4.0, 0), (1e300, 0), (-1e300, 0))
+  disabled = each(List<Int>(), [channel])
+  expect_refused(usual, Placement { shift_mm }, :unusable_place(channel), disabled)
+}
+
+test "a shift that isn't finite is refused" {
+  shift_mm = each(F64.nan(), F64.infinity(), -F64.infinity())
+  expect_refused(keep_all.layout, Placement { shift_mm }, :bad_shift)
+}
+
+test "a place has to be usable both before and after the shift, and the lowest that isn't is named" {
+  layout = with_edges([250.0, 500.0, 1000.0])
+  expect_refused(layout, placed_at([(400.0, 900.0), (900.0, 8100.0)], -1.0), :unusable_place(1))
+  expect_refused(layout, placed_at([(0.0, 900.0), (900.0, 1500.0)], 1.0), :unusable_place(0))
+  expect_refused(layout, placed_at([(10.0, 900.0), (900.0, 8100.0)], -1.0), :unusable_place(0))
+
+  // Moving down narrows a place.
+  narrow = [(400.0, 900.0), (1000.0, 1000.05)]
+  expect list_places(layout, placed_at(narrow)) succeeds
+  expect_refused(layout, placed_at(narrow, -5.0), :unusable_place(1))
+}
+
+test "places that touch still do after any shift that's accepted" (
+  edges: List<u16>,
+  is_given: Bool,
+  shift_mm: F64,
+  spacing: Spacing,
+) {
+  var rising = [1.0, 7000.0] + edges.map(edge => F64(edge) / 9.0)
+  rising.sort_by(edge => edge)
+  rising.dedup()
+  ranges =
+    List.filled_by(if is_given { rising.size - 1 } else { 0 }, at => (rising[at], rising[at + 1]))
+  listed = list_places(with_edges(rising, spacing), placed_at(ranges, shift_mm)) catch _ { return }
+  expect listed.all(place => place.low_hz < place.center_hz < place.high_hz)
+  for at in 1..listed.size { expect listed[at - 1].high_hz == listed[at].low_hz }
 }

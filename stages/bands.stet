@@ -106,9 +106,12 @@ fn Division.hz_at(self, steps_up: F64) -> F64 {
   (@low_hz + offset) * ((@high_hz + offset) / (@low_hz + offset)).pow(fraction) - offset
 }
 
+// Distance along the cochlea goes with the logarithm of frequency plus this.
+pub const greenwood_offset_hz = 165.4 * 0.88
+
 // Apart from its units, each scale but the linear one is the logarithm of frequency plus an offset.
 table log_offset_hz(spacing: Spacing) -> F64? {
-  :greenwood   => 165.4 * 0.88
+  :greenwood   => greenwood_offset_hz
   :erb         => 1000.0 / 4.37
   :logarithmic => 0.0
   :linear      => none
