@@ -15,3 +15,4 @@ compile make_stimulus
 compile call_library
 python3 -B hosts/c/test_make_stimulus.py
 python3 -B hosts/c/test_holes.py
+python3 -B hosts/c/test_places.py

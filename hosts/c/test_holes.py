@@ -4,7 +4,7 @@ import math
 import random
 import unittest
 
-from test_make_stimulus import DEFAULTS, SPEECH, call_library
+from test_make_stimulus import DEFAULTS, GAPPED, OCTAVES, SPEECH, call_library, list_places
 
 CONDITION = DEFAULTS | dict(keep=16, seed=7)
 EDGES = [(100 + 145.552) * ((7000 + 145.552) / (100 + 145.552)) ** (at / 16) - 145.552 for at in range(17)]
@@ -21,14 +21,22 @@ def transform(samples):
     return [even + odd for even, odd in zip(evens, odds)] + [even - odd for even, odd in zip(evens, odds)]
 
 
-def spectrum(recording, disabled=()):
+def spectrum(recording, disabled=(), condition=CONDITION):
     """Returns the stimulus's power in each bin, before its gain."""
-    (_, gain, _), samples, _ = call_library(recording, CONDITION, disabled)
+    (_, gain, _), samples, _ = call_library(recording, condition, disabled)
     return [abs(amplitude / gain) ** 2 for amplitude in transform(samples + [0] * (BINS - len(samples)))]
 
 
+def between(powers, low_hz, high_hz):
+    return powers[math.ceil(low_hz / CONDITION["rate"] * BINS) : math.ceil(high_hz / CONDITION["rate"] * BINS)]
+
+
+def share(powers, low_hz, high_hz):
+    return sum(between(powers, low_hz, high_hz)) / sum(between(powers, 0, CONDITION["rate"] / 2))
+
+
 def density_db(powers, low_hz, high_hz):
-    inside = powers[math.ceil(low_hz / CONDITION["rate"] * BINS) : math.ceil(high_hz / CONDITION["rate"] * BINS)]
+    inside = between(powers, low_hz, high_hz)
     return 10 * math.log10(sum(inside) / len(inside))
 
 
@@ -55,6 +63,19 @@ class HoleTest(unittest.TestCase):
     def test_a_disabled_band_leaves_a_hole_in_speech(self):
         depth = density_db(spectrum(SPEECH), 3875, 4320) - density_db(spectrum(SPEECH, [13]), 3875, 4320)
         self.assertGreaterEqual(depth, 30)
+
+    def test_noise_stays_in_its_place_and_out_of_a_gap(self):
+        for shift, gap in [(0, (1600, 2900)), (1, (1860, 3350))]:
+            with self.subTest(shift=shift):
+                condition = CONDITION | OCTAVES | dict(keep=4, places=GAPPED, shift=shift)
+                places = [(low, high) for low, _, high in list_places(condition)]
+                powers = spectrum(self.white, [], condition)
+                self.assertLess(share(powers, *gap), 0.0001)
+                for place, expected in zip(places, [0.07, 0.13, 0.27, 0.53], strict=True):
+                    self.assertAlmostEqual(share(powers, *place), expected, delta=0.02)
+
+                holed = spectrum(self.white, [2], condition)
+                self.assertGreaterEqual(density_db(powers, *places[2]) - density_db(holed, *places[2]), 25)
 
 
 if __name__ == "__main__":

@@ -16,8 +16,12 @@ SPEECH = speech()
 
 # What the usage text promises when no option is given, in the order of call_library's arguments.
 DEFAULTS = dict(
-    rate=16_000, low=100, high=7000, bands=16, spacing=0, frame=128, keep=8, smear=None, carrier=0, seed=0
+    rate=16_000, low=100, high=7000, bands=16, spacing=0, frame=128, keep=8, smear=None, carrier=0, seed=0,
+    edges=[], places=[], shift=0,
 )
+
+OCTAVES = dict(low=0, high=0, bands=0, edges=[250, 500, 1000, 2000, 4000], spacing=2)
+GAPPED = [(500, 1000), (1000, 1500), (3000, 4000), (4000, 6000)]
 
 # Each spacing's scale as it was published, in the order of the library's header.
 SCALES = [
@@ -28,13 +32,22 @@ SCALES = [
 ]
 
 
-def call_library(recording, condition, disabled):
-    """Returns the report, the samples and the channels that the library itself gives."""
+def run_library(recording, condition, disabled):
     arguments = [str(value) for value in [*condition.values(), *disabled]]
     floats = array.array("f", (sample / 32767 for sample in recording))
     done = subprocess.run(["dist/call_library", *arguments], input=floats.tobytes(), capture_output=True, check=True)
-    report, *rows = [[float(word) for word in line.split()] for line in done.stdout.splitlines()]
-    return report, [sample for [sample] in rows[: len(recording)]], rows[len(recording) :]
+    return [[float(word) for word in line.split()] for line in done.stdout.splitlines()]
+
+
+def call_library(recording, condition, disabled):
+    """Returns the report, the samples and the channels that the library itself gives."""
+    report, *rows = run_library(recording, condition, disabled)
+    return report, [sample for [sample] in rows[: len(recording)]], rows[len(recording) : -len(list_places(condition))]
+
+
+def list_places(condition):
+    """Returns the low edge, the center and the high edge of each channel's place."""
+    return run_library([], condition, [])[1:]
 
 
 def level_of(recording):
