@@ -13,6 +13,9 @@ static const char usage[] =
     "  --bands N        how many bands there are (16)\n"
     "  --low HZ         where the lowest band begins (100)\n"
     "  --high HZ        where the highest band ends (7000)\n"
+    "  --edges LIST     the bands' edges in Hz, as in 250,500,1000, in place of those three\n"
+    "  --places LIST    where each channel plays in Hz, as in 400:800,900:1500 (in its band)\n"
+    "  --shift MM       moves the places up the cochlea, or down if it's negative (0)\n"
     "  --keep N         the most channels that a frame keeps (8)\n"
     "  --frame N        the samples in a frame (8 ms of them)\n"
     "  --disable BAND   silences a band, where 0 is the lowest; may be repeated\n"
@@ -51,11 +54,39 @@ static uint64_t parse_whole(const char *text, uint64_t limit) {
   return number;
 }
 
-static double parse_real(const char *text) {
+// Reads a number that has to be followed by `ending`, and moves *text past them both.
+static double next_real(const char **text, char ending) {
   char *end;
-  double number = strtod(text, &end);
-  if (end == text || *end) stop_with_usage();
+  double number = strtod(*text, &end);
+  if (end == *text || *end != ending) stop_with_usage();
+  *text = end + 1;
   return number;
+}
+
+static double parse_real(const char *text) { return next_real(&text, '\0'); }
+
+static size_t count_items(const char *list) {
+  size_t count = 1;
+  for (; *list; list++) count += *list == ',';
+  return count;
+}
+
+// These replace the list that an earlier use of the option gave.
+static void parse_edges(const char *text, vocoder_F64List *edges) {
+  free(edges->data);
+  edges->size = count_items(text);
+  edges->data = allocate(edges->size, sizeof *edges->data);
+  for (size_t at = 0; at < edges->size; at++) edges->data[at] = next_real(&text, at + 1 < edges->size ? ',' : '\0');
+}
+
+static void parse_places(const char *text, vocoder_PlaceList *places) {
+  free(places->data);
+  places->size = count_items(text);
+  places->data = allocate(places->size, sizeof *places->data);
+  for (size_t at = 0; at < places->size; at++) {
+    places->data[at].low_hz = next_real(&text, ':');
+    places->data[at].high_hz = next_real(&text, at + 1 < places->size ? ',' : '\0');
+  }
 }
 
 static vocoder_Spacing parse_spacing(const char *name) {
@@ -76,7 +107,8 @@ static vocoder_Settings parse_options(int argc, char **argv) {
       {"keep", required_argument, NULL, 'k'},    {"frame", required_argument, NULL, 'f'},
       {"disable", required_argument, NULL, 'd'}, {"smear", required_argument, NULL, 'm'},
       {"tones", no_argument, NULL, 't'},         {"seed", required_argument, NULL, 's'},
-      {0},
+      {"edges", required_argument, NULL, 'e'},   {"places", required_argument, NULL, 'a'},
+      {"shift", required_argument, NULL, 'i'},   {0},
   };
   vocoder_Settings settings = {
       .layout = {.low_hz = 100, .high_hz = 7000, .band_count = 16, .spacing = vocoder_Spacing_greenwood},
@@ -86,12 +118,17 @@ static vocoder_Settings parse_options(int argc, char **argv) {
       .carrier = vocoder_Carrier_noise,
   };
 
+  bool has_range_or_count = false;
   for (int option; (option = getopt_long(argc, argv, "", options, NULL)) != -1;) {
+    if (option == 'b' || option == 'l' || option == 'h') has_range_or_count = true;
     switch (option) {
       case 'p': settings.layout.spacing = parse_spacing(optarg); break;
       case 'b': settings.layout.band_count = parse_whole(optarg, INT64_MAX); break;
       case 'l': settings.layout.low_hz = parse_real(optarg); break;
       case 'h': settings.layout.high_hz = parse_real(optarg); break;
+      case 'e': parse_edges(optarg, &settings.layout.edges_hz); break;
+      case 'a': parse_places(optarg, &settings.placement.places); break;
+      case 'i': settings.placement.shift_mm = parse_real(optarg); break;
       case 'k': settings.keep = parse_whole(optarg, INT64_MAX); break;
       case 'f': settings.frame_size = parse_whole(optarg, INT64_MAX); break;
       case 'd': settings.disabled.data[settings.disabled.size++] = parse_whole(optarg, INT64_MAX); break;
@@ -100,6 +137,11 @@ static vocoder_Settings parse_options(int argc, char **argv) {
       case 's': settings.seed = parse_whole(optarg, UINT64_MAX); break;
       default: stop_with_usage();
     }
+  }
+
+  if (settings.layout.edges_hz.size > 0) {
+    if (has_range_or_count) stop_with_usage();
+    settings.layout = (vocoder_Layout){.spacing = settings.layout.spacing, .edges_hz = settings.layout.edges_hz};
   }
   return settings;
 }
@@ -142,13 +184,14 @@ static void close_file(FILE *file, const char *path) {
   if (ferror(file) || fclose(file)) stop(path, strerror(errno));
 }
 
-static void write_activity(FILE *file, vocoder_MutableChannelSlice activity, vocoder_BandList bands) {
-  fputs("frame,band,center_hz,envelope,enabled,kept,drive\n", file);
+static void write_activity(FILE *file, vocoder_MutableChannelSlice activity, vocoder_BandList bands,
+                           vocoder_BandList places) {
+  fputs("frame,band,center_hz,envelope,enabled,kept,drive,played_hz\n", file);
   for (size_t at = 0; at < activity.size; at++) {
     vocoder_Channel channel = activity.data[at];
     size_t band = at % bands.size;
-    fprintf(file, "%zu,%zu,%.1f,%.17g,%d,%d,%.17g\n", at / bands.size, band, bands.data[band].center_hz,
-            channel.envelope, channel.is_enabled, channel.is_kept, channel.drive);
+    fprintf(file, "%zu,%zu,%.1f,%.17g,%d,%d,%.17g,%.1f\n", at / bands.size, band, bands.data[band].center_hz,
+            channel.envelope, channel.is_enabled, channel.is_kept, channel.drive, places.data[band].center_hz);
   }
 }
 
@@ -167,6 +210,8 @@ int main(int argc, char **argv) {
 
   vocoder_BandListOrProblem bands = vocoder_list_bands(&settings.layout);
   if (bands.kind == vocoder_BandListOrProblem_failed) stop_refused(bands.failed);
+  vocoder_BandListOrProblem places = vocoder_list_places(&settings.layout, &settings.placement);
+  if (places.kind == vocoder_BandListOrProblem_failed) stop_refused(places.failed);
   vocoder_IntOrProblem frames = vocoder_frame_count(recording.size, settings.frame_size);
   if (frames.kind == vocoder_IntOrProblem_failed) stop_refused(frames.failed);
 
@@ -187,15 +232,18 @@ int main(int argc, char **argv) {
   // If the stimulus is a new file, it's only now that the activity's path can be seen to lead to it.
   check_files_differ(recording_path, stimulus_path, activity_path);
   file = open_file(activity_path, "w");
-  write_activity(file, activity, bands.ok);
+  write_activity(file, activity, bands.ok, places.ok);
   close_file(file, activity_path);
   printf("level %.1f dB, gain %.1f dB, peak %.3f\n", 20 * log10(report.ok.level), 20 * log10(report.ok.gain),
          report.ok.peak);
   close_file(stdout, "standard output");
 
   vocoder_drop_BandList(&bands.ok);
+  vocoder_drop_BandList(&places.ok);
   free(activity.data);
   free(stimulus.samples);
   free(recording.samples);
   free(settings.disabled.data);
+  free(settings.layout.edges_hz.data);
+  free(settings.placement.places.data);
 }

@@ -22,6 +22,8 @@ DEFAULTS = dict(
 
 OCTAVES = dict(low=0, high=0, bands=0, edges=[250, 500, 1000, 2000, 4000], spacing=2)
 GAPPED = [(500, 1000), (1000, 1500), (3000, 4000), (4000, 6000)]
+OCTAVES_OPTIONS = "--edges 250,500,1000,2000,4000 --spacing logarithmic"
+GAPPED_OPTION = "--places 500:1000,1000:1500,3000:4000,4000:6000"
 
 # Each spacing's scale as it was published, in the order of the library's header.
 SCALES = [
@@ -126,17 +128,23 @@ class MakeStimulusTest(unittest.TestCase):
         write_wav(expected, array.array("h", (round(x * 32767) for x in samples)), rate=condition["rate"])
         self.assertTrue(self.stimulus.read_bytes() == expected.read_bytes(), f"the stimulus of {options!r}")
 
-        frames = self.frames(condition["bands"])
+        places = list_places(condition)
+        frames = self.frames(len(places))
         written = [[row[name] for name in ["envelope", "enabled", "kept", "drive"]] for rows in frames for row in rows]
         self.assertTrue(written == channels, f"the activity of {options!r}")
 
         scale = SCALES[condition["spacing"]]
-        start, end = scale(condition["low"]), scale(condition["high"])
+        if condition["edges"]:
+            edges = [scale(hz) for hz in condition["edges"]]
+        else:
+            start, end = scale(condition["low"]), scale(condition["high"])
+            edges = [start + (end - start) * at / condition["bands"] for at in range(condition["bands"] + 1)]
         for frame, rows in enumerate(frames):
             for band, row in enumerate(rows):
                 self.assertEqual((row["frame"], row["band"]), (frame, band))
-                middle = start + (end - start) * (band + 0.5) / condition["bands"]
+                middle = (edges[band] + edges[band + 1]) / 2
                 self.assertTrue(scale(row["center_hz"] - 0.051) < middle < scale(row["center_hz"] + 0.051), options)
+                self.assertEqual(row["played_hz"], round(places[band][1], 1), options)
 
     def test_each_option_changes_its_own_setting_and_no_other(self):
         self.assert_condition("")
@@ -152,6 +160,9 @@ class MakeStimulusTest(unittest.TestCase):
         self.assert_condition("--smear 0", smear=0)
         self.assert_condition("--tones", carrier=1)
         self.assert_condition("--seed 18446744073709551615", seed=2**64 - 1)
+        self.assert_condition("--edges 187.5,313,5e3", low=0, high=0, bands=0, edges=[187.5, 313, 5000])
+        self.assert_condition("--bands 2 --places 400.5:800,900:1500", bands=2, places=[(400.5, 800), (900, 1500)])
+        self.assert_condition("--shift -1.5", shift=-1.5)
 
     def test_options_work_together(self):
         self.assert_condition(
@@ -159,6 +170,46 @@ class MakeStimulusTest(unittest.TestCase):
             rate=8000, low=250, high=3500, bands=9, spacing=1, frame=300, keep=2, smear=12, carrier=1, seed=7,
             disabled=[4],
         )
+
+    def test_a_maps_options_work_together_and_the_last_of_each_counts(self):
+        self.assert_condition(
+            f"--places 1:2 --edges 1,2,3,4,5,6 --shift 9 {GAPPED_OPTION} --shift 1 {OCTAVES_OPTIONS} --tones --keep 2",
+            **OCTAVES, places=GAPPED, shift=1, carrier=1, keep=2,
+        )
+
+    def test_the_table_says_where_each_channel_was_measured_and_played(self):
+        centers = [353.6, 707.1, 1414.2, 2828.4]
+        for options, played in [(f"{GAPPED_OPTION} --shift 1", [833.4, 1427.8, 3998.9, 5646.3]), ("", centers)]:
+            self.make(f"{OCTAVES_OPTIONS} {options}")
+            header = self.activity.read_text().splitlines()[0]
+            self.assertEqual(header, "frame,band,center_hz,envelope,enabled,kept,drive,played_hz")
+            self.assertEqual(len(self.frames(4)), 250)
+            for frame in self.frames(4):
+                self.assertEqual([(row["center_hz"], row["played_hz"]) for row in frame], list(zip(centers, played)))
+
+    def test_a_malformed_list_gives_the_usage(self):
+        edges = ["250,,500", "", ",", "250,500,", ",250,500", "250:500", "250,500Hz"]
+        places = ["500", "", "500:", ":500", "400,800", "400:800,", "400:800,900", "400:800:900", "400:800,,900:1500"]
+        for options in [*(f"--edges={text}" for text in edges), *(f"--places={text}" for text in places), "--shift 1mm"]:
+            with self.subTest(options=options):
+                self.assert_refused(options, 2, "usage:")
+
+    def test_edges_with_a_range_or_a_count_give_the_usage_even_if_they_agree(self):
+        for other in ["--bands 1", "--bands 16", "--bands 0", "--low 250", "--high 500"]:
+            self.assert_refused(f"--edges 250,500 {other}", 2, "usage:")
+            self.assert_refused(f"{other} --edges 250,500", 2, "usage:")
+
+    def test_a_bad_map_is_refused_for_its_bands_or_for_its_places(self):
+        self.assert_refused("--edges 500", 1, "the bands need at least two edges")
+        self.assert_refused("--edges 500,8000", 1, "the bands must lie")
+        self.assert_refused("--places 400:800", 1, "one place for each channel")
+        self.assert_refused("--edges 250,500,1000 --places 400:900,800:1500", 1, "channel 1's place")
+        self.assert_refused("--shift 1 --disable 15", 1, "channel 15's place")
+        self.assert_refused("--shift nan", 1, "shift must be a finite number")
+
+    def test_a_shift_with_no_room_writes_neither_file(self):
+        self.assertEqual(self.call("--shift 1").returncode, 1)
+        self.assertFalse(self.stimulus.exists() or self.activity.exists())
 
     def test_the_stimulus_and_the_default_frame_follow_the_recordings_rate(self):
         for rate, frame in [(22_050, 176), (44_100, 353), (96_000, 768)]:
