@@ -130,6 +130,11 @@ export fn vocode(
       or sound_has(reason, recording, settings)
   }
 
+  // What can't be listed can't be played, and for the same reason.
+  claim if list_places(settings.layout, settings.placement) fails listed {
+    fails reason and identical(reason, listed)
+  }
+
   // Bad input is always refused as such.
   claim every fault: Problem {
     if input_has(fault, recording, settings, stimulus.size, activity.size) {
@@ -137,8 +142,8 @@ export fn vocode(
     }
   }
 
-  filters = design_filters(settings.layout)
   played = list_places(settings.layout, settings.placement)
+  filters = design_filters(settings.layout)
   framing = framing_for(recording.size, settings.frame_size)
   rules = settings.rules()
   if stimulus.size != recording.size { fail :wrong_stimulus_size }
@@ -224,18 +229,28 @@ export fn list_places(layout: Layout, placement: Placement) -> List<Band> fails 
     }
   }
 
+  // Without a shift, each place lies above the one before, so no channel plays in another's.
+  claim if succeeds and placement.shift_mm == 0.0 {
+    every channel in 1..result.size { result[channel - 1].high_hz <= result[channel].low_hz }
+  }
+
+  // Bands that are good can always play where they are.
+  claim if fails reason and placement.places.is_empty() and placement.shift_mm == 0.0 {
+    layout_has(reason, layout)
+  }
+
   count = design_filters(layout).size
   if not placement.fits(layout) { fail :wrong_place_count }
   if not placement.shift_mm.is_finite() { fail :bad_shift }
 
   var listed = List<Band>()
   for channel in 0..count {
-    place = placement.place(layout, channel)
-    for range in [placement.unshifted(layout, channel), place] {
-      if Filter.design(range, layout.sample_rate_hz) is none { fail :unusable_place(channel) }
-    }
+    invariant every lower in 0..channel { is_usable(layout, placement, lower) }
 
-    listed.push(place)
+    (before, after) = (placement.unshifted(layout, channel), placement.place(layout, channel))
+    if Filter.design(before, layout.sample_rate_hz) is none { fail :unusable_place(channel) }
+    if Filter.design(after, layout.sample_rate_hz) is none { fail :unusable_place(channel) }
+    listed.push(after)
   }
 
   given = placement.places
