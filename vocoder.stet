@@ -243,10 +243,9 @@ export fn list_places(layout: Layout, placement: Placement) -> List<Band> fails 
   if not placement.fits(layout) { fail :wrong_place_count }
   if not placement.shift_mm.is_finite() { fail :bad_shift }
 
+  // Each place is tested before and after the shift together, so that the lowest fault is named.
   var listed = List<Band>()
   for channel in 0..count {
-    invariant every lower in 0..channel { is_usable(layout, placement, lower) }
-
     (before, after) = (placement.unshifted(layout, channel), placement.place(layout, channel))
     if Filter.design(before, layout.sample_rate_hz) is none { fail :unusable_place(channel) }
     if Filter.design(after, layout.sample_rate_hz) is none { fail :unusable_place(channel) }
