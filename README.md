@@ -1,8 +1,9 @@
 # Speech Through Fewer Channels
 A channel vocoder for listening experiments, as a library that C programs call. It splits a recording
 into ear-like bands, keeps the strongest in each frame, and uses their envelopes to shape noise or
-tones. Channels can be disabled, or smeared into their neighbors. The stimulus has the recording's
-RMS level, apart from any constant offset, and is refused if that would clip.
+tones. Channels can be disabled, smeared into their neighbors, or played at other places than their
+bands, as an implant's are. The stimulus has the recording's RMS level, apart from any constant offset,
+and is refused if that would clip.
 
 ## Build it and try it
 ```sh
@@ -67,24 +68,55 @@ inside `vocoder_TRY`.
 With 22 noise bands at 48 kHz, a 3 s sentence took 0.14 s on one core, and ten minutes took 20 s and
 600 MB.
 
+## Simulate an implant's map
+You can list the bands' *edges* in place of a range and a count. Each channel plays at its *place*, which
+is its band unless you give a low and a high frequency for every channel. Places may touch or leave gaps,
+but may not overlap. A *shift* moves them all along the cochlea, and a positive one raises them.
+```sh
+dist/make_stimulus --edges 250,500,1000,2000,4000 --spacing logarithmic --shift 3 --keep 2 --seed 7 \
+  dist/speech.wav dist/shifted.wav dist/shifted.csv
+```
+That prints `level -25.3 dB, gain 1.4 dB, peak 0.367`. In the activity table, `center_hz` is the center of
+a channel's band, and `played_hz` is that of its final place. Here they're 353.6 and 609.9 for channel 0.
+
+**Shifting upward needs room below half the sample rate.** Every place has to meet a band's limits both
+before and after the shift, even if its channel is disabled, and nothing is trimmed to fit. At 16 kHz the
+default bands can rise by 0.9 mm, but not by 1. For more, end the bands lower, or use a recording with a
+higher sample rate. Shifting downward needs room above 0 Hz in the same way.
+
+In C, these settings do what `--edges 250,500,1000 --places 400:800,900:1500 --shift 1` does:
+```c
+double edges[] = {250, 500, 1000};
+vocoder_Place places[] = {{.low_hz = 400, .high_hz = 800}, {.low_hz = 900, .high_hz = 1500}};
+settings.layout = (vocoder_Layout){.sample_rate_hz = 16000, .edges_hz = {.data = edges, .size = 3}};
+settings.placement = (vocoder_Placement){.places = {.data = places, .size = 2}, .shift_mm = 1};
+```
+Beside edges, leave the range and the count as 0, or make them agree. There's one band fewer than there
+are edges, so size the activity for that. `vocoder_list_places(&settings.layout, &settings.placement)` gives
+each channel's final place without a recording. Free its list with `vocoder_drop_BandList`.
+
 ## How the sound is made
 The recording's *offset*, which is the mean of all its samples, is left out first. Its *level* is its RMS
 about that mean. So a recording whose samples are all equal is a silent one.
 
-1. **Bands** are equally wide on the Greenwood, ERB, logarithmic or linear scale. Each is a Butterworth
-   band-pass from a fourth-order prototype, run forward and backward. So it has no delay, is 3 dB down
-   at its edges, and falls 48 dB an octave. There's no pre-emphasis, so apply any to the recording.
+1. **Bands** run between the given edges, or are equally wide on the Greenwood, ERB, logarithmic or linear
+   scale. A band's or a place's center is halfway on that scale. Each band is a Butterworth band-pass from
+   a fourth-order prototype, run forward and backward. So it has no delay, is 3 dB down at its edges, and
+   falls 48 dB an octave. There's no pre-emphasis, so apply any to the recording.
 2. **An envelope** is the band's RMS level under a triangular window that's two frames wide. So the
    frame size sets how fast it can change.
 3. **Each frame keeps** its strongest enabled channels, with ties going to the lower band.
 4. **Smearing** adds each kept channel's power to every enabled band, less the given decibels for each
    band of distance. The result is the channel's *drive*.
-5. **A carrier** is a tone at the band's center, or noise that's flat between its edges and ends there,
-   with no gap between neighbors. For a band of 100 Hz or more, under 0.5% of a ten-second noise's power
-   lies outside the edges. A narrower band spills more, such as 2% at 5 Hz. The carrier is multiplied by
-   the drive, which fades in and out inside the frames that have any. It isn't filtered again, so a
-   moving envelope widens a band a little, most of all a low one, and more with shorter frames.
-6. **One gain** brings the sum to the recording's level.
+5. **A shift** takes each edge and center f of a place to (f + 145.552) × 10^(0.06 × mm) − 145.552,
+   whatever the spacing.
+6. **A carrier** is a tone at the place's center, or noise that's flat between its edges and ends there,
+   with no gap between places that touch. For a place of 100 Hz or more, under 0.5% of a ten-second noise's
+   power lies outside the edges. A narrower one spills more, such as 2% at 5 Hz. The carrier has an RMS
+   level of 1, however wide it is. It's multiplied by the drive, which fades in and out inside the frames
+   that have any. It isn't filtered again, so a moving envelope widens a place a little, most of all a
+   narrow one, and more with shorter frames.
+7. **One gain** brings the sum to the recording's level.
 
 ## Preparing a study
 - **Filter out hum and rumble first.** Apart from the offset, the level is the whole recording's, with
@@ -93,11 +125,11 @@ about that mean. So a recording whose samples are all equal is a silent one.
   between them. One stimulus whose samples peaked at 0.996 reached 1.009. Keeping the report's peak
   under 0.7 leaves 3 dB.
 - **Measure the holes that you rely on.** A hole is shallowest at its edges, and next to a much stronger
-  band, whose moving envelope spreads some sound into it.
+  channel, whose moving envelope spreads some sound into it. The same goes for a gap between places.
 
 These are the depths that were measured, in decibels, with one band disabled. They compare the power in
 that band with and without it, before the gain. The settings were 16 kHz, 16 Greenwood bands from 100 to
-7000 Hz, all kept, frames of 128 samples, noise, no smearing and seed 7.
+7000 Hz, all kept, frames of 128 samples, noise, no smearing and seed 7, with each channel in its band.
 
 | Band | Edges in Hz | 8 s of white noise: whole band | Middle half | Sample speech: whole band | Middle half |
 |-:|-|-:|-:|-:|-:|
@@ -128,33 +160,45 @@ that band with and without it, before the gain. The settings were 16 kHz, 16 Gre
   kept channel's is its envelope. With smearing, an enabled channel's power is what reaches it from the
   kept channels alone, by a formula that follows the code's arithmetic. That this falls by the decibels
   that were asked for, and never weakens a kept channel, is only tested.
+- **Places don't change the activity.** Each channel's envelope, whether it's kept and its drive are the
+  same for any places and shift that are accepted.
 - **What's heard.** Each sample is the report's gain times a sum of carriers, each shaped by its own
   band's drives. A disabled band is never in that sum, and without smearing nor is one that the sample's
   frame dropped. A frame with no drive is exactly silent. This is about which carriers play. How deep a
   hole that leaves is only tested.
 - **Silence.** A recording whose samples are all equal gives an exactly silent stimulus, with a level and
   a peak of 0 and a gain of 1. That its envelopes are 0 is only tested.
-- **The carriers.** A band's carrier is made from its listed frequencies, its filter's ringing time, and
-  the seed's generator for that band. So conditions with the same layout, kind of carrier, seed and
-  length share their carriers. That what's made is noise that fills the band and stays in it, or a sine
-  at its center, is only tested.
+- **The carriers.** A channel's carrier is made from its final place as that's listed, the sample rate,
+  and the seed's generator for that channel. So conditions with the same places and centers, kind of
+  carrier, seed, sample rate and length share their carriers, whatever bands feed them. That what's made
+  is noise that fills the place and stays in it, or a sine at its center, is only tested.
 - **Refusals.** A refused call leaves the stimulus and the activity as they were, and its reason is true.
   Bad settings, buffer sizes or samples are always refused as such. Good ones are refused only if the
   recording has sound, and the stimulus would be silent, would clip, or would miss the level once it's
   rounded to floats. A refusal for clipping gives the peak that the stimulus would have had. These are
-  only tested: which bands are too narrow to filter, finding the offset, adding up the energies, that
-  the mix holds no infinity or NaN, and that rounding can only spoil a level under 1e-38.
+  only tested: which bands and places are too narrow to filter, finding the offset, adding up the
+  energies, that the mix holds no infinity or NaN, and that rounding can only spoil a level under 1e-38.
 
-It's also proved that `vocoder_frame_count` gives just enough frames, and that `vocoder_list_bands` gives
-one band for each that was asked for, or refuses a bad layout for a true reason. It isn't proved that a
-call never panics.
+It's also proved that:
+- `vocoder_frame_count` gives just enough frames.
+- `vocoder_list_bands` gives one band for each that was asked for, with exactly the edges that were given,
+  if any were. It refuses every bad layout, and only those, for a true reason.
+- `vocoder_list_places` gives one place for each channel, strictly between 0 Hz and half the sample rate.
+  Without a shift they're exactly the given places, or else the bands, and they rise without overlapping.
+  It refuses every bad layout, place or shift, and only those, for a true reason. If that's a place's
+  limits, it names the lowest channel that misses them before or after the shift. `vocoder_vocode` refuses
+  whatever it does, for the same reason.
+
+It isn't proved that a call never panics.
 
 **Checked on every call:** the samples that are written lie in -1 to 1, and have the recording's level to
 a part in a million. No envelope that's chosen by is NaN.
 
 **Only tested,** besides what's named above:
 - The bands' frequencies and filters, against their published formulas. Envelopes and stimuli of up to
-  32 bands are compared with the plain vocoder in plain.tests.
+  32 bands, or 5 with places or a shift, are compared with the plain vocoder in plain.tests.
+- The places' centers, where a shift takes a place, and that places which touch still do after it.
+- That even bands give exactly the same samples when they're given back as edges or as places.
 - That adding a constant to a recording changes neither its level nor its envelopes, beyond rounding.
 - That the level is within a part in ten million, unless the samples are near the smallest float, and the
   report's level and peak. A recording with sound is refused if no channel can play.
