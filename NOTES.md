@@ -4,7 +4,8 @@
 There are none.
 
 ## Rules that must always hold
-1. Each frame keeps the strongest enabled channels, and never more than I asked for.
+1. Each frame keeps the enabled channels whose reported envelopes are highest, and never more than I
+   asked for.
 2. When two channels are equally strong, the lower band wins.
 3. A channel that I disabled is never heard, and without smearing nor is one that its frame dropped.
 4. The same recording, settings and seed give me every sample again, exactly.
@@ -13,6 +14,7 @@ There are none.
 7. A channel's noise stays in its place, so one that I disable leaves a hole there.
 8. Adding a constant to a recording changes neither its level nor its envelopes, beyond rounding.
 9. Where a channel plays never changes its envelope, whether it's kept, or its drive.
+10. A pre-emphasis of 0 changes neither the activity nor any sample.
 
 ## Other rules
 - A frame keeps its full number of channels even in silence. In a silent recording the lowest enabled
@@ -20,6 +22,13 @@ There are none.
   and then those decide.
 - The offset is one number for the whole recording. So a recording that begins or ends away from its
   mean, as one that drifts does, still has a step there, which its envelopes show.
+- With a pre-emphasis of k, the bands are fed x[n] − k × x[n − 1], and the reported envelopes are of that.
+  By rule 8, x is the recording without its offset, and it's that x which counts as 0 before the first
+  sample. Nothing is added after the last.
+- By rule 5, the level to match is the recording's before any pre-emphasis. The lift isn't undone, so the
+  stimulus is brighter, and the report's gain makes up for what the envelopes lost.
+- A pre-emphasis that's below 0, above 1 or NaN is refused, even for a silent or empty recording. The
+  caller reads `nan` and `inf` as numbers, so they exit with 1 and not with the usage.
 - Only exactly equal envelopes tie. For a tone on the edge between two bands, either may win.
 - A short last frame has a short fade, and one of a single sample has none. So the stimulus of a
   recording that's cut off in mid-sound may end abruptly too.
