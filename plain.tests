@@ -30,10 +30,16 @@ pub fn level(recording: [F32]) -> F64 {
   (without_offset(recording).map(sample => sample * sample).sum() / F64(recording.size)).sqrt()
 }
 
+// Returns what the bands are fed.
+fn emphasized(recording: [F32], k: F64) -> List<F64> {
+  x = without_offset(recording)
+  List.filled_by(x.size, n => x[n] - k * (if n == 0 { 0.0 } else { x[n - 1] }))
+}
+
 // Returns the envelopes in the order of the activity.
 pub fn envelopes(recording: [F32], settings: Settings) -> List<F64> {
-  signals = list_bands(settings.layout)
-    .map(band => filter_for(band, settings).apply(without_offset(recording)))
+  fed = emphasized(recording, settings.pre_emphasis)
+  signals = list_bands(settings.layout).map(band => filter_for(band, settings).apply(fed))
 
   var levels = List<F64>()
   for frame in 0..recording.size.ceil_div(settings.frame_size) {

@@ -42,6 +42,8 @@ pub type Problem =
   | place_out_of_order(Int)
   // shift_mm is infinite or NaN.
   | bad_shift
+  // pre_emphasis is below 0, above 1 or NaN.
+  | bad_pre_emphasis
 
 Problem is Shown {
   fn text(self) -> Text {
@@ -67,6 +69,7 @@ Problem is Shown {
       :place_out_of_order(channel) =>
         "channel {channel}'s place begins below the end of the one before it"
       :bad_shift => "the places' shift must be a finite number of millimeters"
+      :bad_pre_emphasis => "the pre-emphasis must be a number from 0 to 1"
     }
   }
 }

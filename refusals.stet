@@ -20,6 +20,7 @@ spec fn input_has(
     :bad_keep => settings.keep < 0
     :no_such_band(band) => settings.disabled.has(band) and not 0 <= band < layout.count()
     :bad_smear => settings.smear_db_per_band is some(slope) and not slope >= 0.0
+    :bad_pre_emphasis => not 0.0 <= settings.pre_emphasis <= 1.0
     :wrong_stimulus_size => stimulus_size != recording.size
     :wrong_activity_size => settings.frame_size >= 1
       and activity_size != recording.size.ceil_div(settings.frame_size) * layout.count()
@@ -81,6 +82,7 @@ spec fn sound_has(reason: Problem, recording: [F32], settings: Settings) -> Bool
   filters = design_filters(settings.layout) catch _ { return false }
   played = list_places(settings.layout, settings.placement) catch _ { return false }
   framing = framing_for(recording.size, settings.frame_size) catch _ { return false }
-  activity = analysis.analyze(recording, filters, framing, rules_of(settings))
+  pre_emphasis = Emphasis.of(settings.pre_emphasis) else return false
+  activity = analysis.analyze(recording, pre_emphasis, filters, framing, rules_of(settings))
   level.mix_has(reason, recording, synthesize(activity, played, framing, settings))
 }

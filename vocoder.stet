@@ -10,6 +10,7 @@ import ./problem
 import ./stages/analysis { Rules }
 import ./stages/bands
 import ./stages/carrier
+import ./stages/emphasis { Emphasis }
 import ./stages/envelope { FrameSize, Framing }
 import ./stages/filter { Filter }
 import ./stages/level
@@ -42,6 +43,10 @@ pub data Settings {
   carrier: Carrier = :noise,
   seed: u64,
   placement: Placement = Placement {},
+  // A number k from 0 to 1, which lifts the high frequencies before the channels are chosen. The
+  // bands are fed x[n] - k * x[n - 1], where x is the recording without its offset. The level
+  // that's matched is still the recording's own.
+  pre_emphasis: F64 = 0.0,
 }
 
 // Rebuilds a mono recording from its bands' envelopes. Full scale is -1 to 1. The recording's
@@ -80,7 +85,8 @@ export fn vocode(
   // The envelopes that it chose by don't depend on the seed, the carrier or the rules.
   claim if succeeds {
     framing = Framing { sample_count: recording.size, frame_size: settings.frame_size }
-    measured = analysis.measure_bands(recording, design_filters(settings.layout), framing)
+    filters = design_filters(settings.layout)
+    measured = analysis.measure_bands(recording, settings.pre_emphasis, filters, framing)
     analysis.has_envelopes(activity, framing.count(), measured)
   }
 
@@ -89,7 +95,10 @@ export fn vocode(
   claim if succeeds {
     framing = Framing { sample_count: recording.size, frame_size: settings.frame_size }
     filters = design_filters(settings.layout)
-    identical(activity, analysis.analyze(recording, filters, framing, rules_of(settings)))
+    identical(
+      activity,
+      analysis.analyze(recording, settings.pre_emphasis, filters, framing, rules_of(settings)),
+    )
   }
 
   // The stimulus is one gain times the channels that may be heard, and has nothing else in it.
@@ -146,11 +155,12 @@ export fn vocode(
   filters = design_filters(settings.layout)
   framing = framing_for(recording.size, settings.frame_size)
   rules = settings.rules()
+  pre_emphasis = Emphasis.of(settings.pre_emphasis) else fail :bad_pre_emphasis
   if stimulus.size != recording.size { fail :wrong_stimulus_size }
   if framing.count().checked_mul(filters.size) != activity.size { fail :wrong_activity_size }
   if recording.find_where(sample => not sample.is_finite()) is some(at) { fail :bad_sample(at) }
 
-  channels = analysis.analyze(recording, filters, framing, rules)
+  channels = analysis.analyze(recording, pre_emphasis, filters, framing, rules)
   matched = level.match_to(recording, synthesize(channels, played, framing, settings))
 
   stimulus.copy_from(matched.samples)

@@ -43,6 +43,7 @@ test explain {
   :unusable_place(3)     => "channel 3's place is too narrow, too low or too high, before or after any shift"
   :place_out_of_order(3) => "channel 3's place begins below the end of the one before it"
   :bad_shift             => "the places' shift must be a finite number of millimeters"
+  :bad_pre_emphasis      => "the pre-emphasis must be a number from 0 to 1"
 }
 
 const keep_two = Settings { layout: octaves, frame_size: 80, keep: 2, seed: 1 }
@@ -861,4 +862,81 @@ test "places that touch still do after any shift that's accepted" (
   listed = list_places(with_edges(rising, spacing), placed_at(ranges, shift_mm)) catch _ { return }
   expect listed.all(place => place.low_hz < place.center_hz < place.high_hz)
   for at in 1..listed.size { expect listed[at - 1].high_hz == listed[at].low_hz }
+}
+
+const keep_one = Settings { layout: with_edges(octave_edges), frame_size: 128, keep: 1, seed: 7 }
+const lifted = Settings { ..keep_one, pre_emphasis: 0.95 }
+
+// A strong sine in the lowest octave, and a weak one in the highest.
+fn pair() -> List<F32> {
+  List.filled_by(16_000, at => {
+    angle = tau * F64(at) / 16_000.0
+    F32(0.1 * (375.0 * angle).sin() + 0.025 * (3000.0 * angle).sin())
+  })
+}
+
+fn Run.frame(self, index: Int) -> List<Channel> { copy @activity[4 * index..4 * index + 4] }
+
+fn Run.always_keeps(self, band: Int) -> Bool {
+  @activity.chunks(4).all(frame => frame[band].is_kept and frame.count(c => c.is_kept) == 1)
+}
+
+fn expect_levels(levels: [F64], expected: [F64]) {
+  expect levels.size == expected.size
+  for band, level in levels { expect (level - expected[band]).abs() <= 0.000002 }
+}
+
+test "a sine's envelope is what the pre-emphasis leaves of it, by one formula at every rate" {
+  (rate, pre_emphasis, expected) = each(
+    (16_000, 0.0, 0.070711),
+    (16_000, 0.5, 0.045746),
+    (16_000, 0.95, 0.040169),
+    (16_000, 1.0, 0.041052),
+    (48_000, 0.95, 0.013966),
+  )
+  sine = List.filled_by(rate, at => F32(0.1 * (tau * 1500.0 * F64(at) / F64(rate)).sin()))
+  layout = Layout { ..keep_one.layout, sample_rate_hz: F64(rate) }
+  made = run(sine, Settings { ..keep_one, layout, pre_emphasis })
+  expect_levels([made.frame(60)[2].envelope], [expected])
+}
+
+test "pre-emphasis gives the channel to a weak high sine" {
+  flat = run(pair(), keep_one)
+  expect flat.always_keeps(0)
+  expect_levels(flat.frame(60).map(c => c.envelope), [0.070711, 0.000950, 0.000025, 0.017678])
+
+  made = run(pair(), lifted)
+  expect made.always_keeps(3)
+  expect_levels(made.frame(60).map(c => c.envelope), [0.010739, 0.000144, 0.000027, 0.019165])
+}
+
+test "the channel that pre-emphasis chose is heard, at the level of the recording as it was given" {
+  made = run(pair(), Settings { ..lifted, carrier: :tone })
+  near = [2818.4 / 16_000.0, 2838.4 / 16_000.0]
+  expect spectrum.shares_between(made.stimulus.map(sample => F64(sample)), near)[0] > 0.98
+  expect_levels([made.report.level, rms(made.stimulus)], [0.072887, 0.072887])
+}
+
+test "smearing and disabling go by the pre-emphasized envelopes" {
+  smeared = run(pair(), Settings { ..lifted, smear_db_per_band: 12.0 })
+  expect_levels(smeared.frame(60).map(c => c.drive), [0.000304, 0.001209, 0.004814, 0.019165])
+
+  holed = run(pair(), Settings { ..lifted, disabled: [3] })
+  expect holed.always_keeps(0)
+  expect_levels(holed.frame(60).map(c => c.drive), [0.010739, 0.0, 0.0, 0.0])
+}
+
+test "the sample before the first counts as 0, once any offset is taken out" {
+  offset = each(F32(0), 0.5)
+  click = List.filled_by(128, at => offset + ([F32(0.1), -0.1].get(at) else 0.0))
+  envelopes = run(click, lifted).activity.map(c => c.envelope)
+  expect_levels(envelopes, [0.000026, 0.000142, 0.000789, 0.003888])
+}
+
+test "a pre-emphasis outside 0 to 1 is refused, even for a silent or empty recording" {
+  pre_emphasis =
+    each(-0.01, 1.01, F64.infinity(), -F64.infinity(), F64.nan(), -5e-324, 1.0 + F64.epsilon())
+  (recording, frames) = each((pair(), 125), (List.filled(128, F32(0)), 1), (List<F32>(), 0))
+  settings = Settings { ..keep_one, pre_emphasis }
+  expect refusal(recording, settings, recording.size, 4 * frames) == :bad_pre_emphasis
 }

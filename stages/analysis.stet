@@ -1,5 +1,6 @@
 // Works out what each channel does in each frame of a recording.
 
+import ./emphasis { Emphasis }
 import ./envelope { Framing }
 import ./filter { Filter }
 import ./offset
@@ -12,6 +13,7 @@ pub data Rules { keep: Int, disabled: List<Int>, smear_db_per_band: F64? = none 
 // Returns one frame after another, each with a channel for every filter.
 pub fn analyze(
   recording: [F32],
+  pre_emphasis: Emphasis,
   filters: [Filter],
   framing: Framing,
   rules: Rules,
@@ -19,9 +21,13 @@ pub fn analyze(
   require recording.size == framing.sample_count
 
   claim follows_rules(result, framing.count(), filters.size, rules)
-  claim has_envelopes(result, framing.count(), measure_bands(recording, filters, framing))
+  claim has_envelopes(
+    result,
+    framing.count(),
+    measure_bands(recording, pre_emphasis, filters, framing),
+  )
 
-  envelopes = measure_bands(recording, filters, framing)
+  envelopes = measure_bands(recording, pre_emphasis, filters, framing)
   var activity = List<Channel>()
   for frame in 0..framing.count() {
     activity.append(decide_frame(envelopes.map(levels => levels[frame]), rules))
@@ -31,19 +37,25 @@ pub fn analyze(
 }
 
 // Returns each band's envelope, as a level for each frame.
-pub fn measure_bands(recording: [F32], filters: [Filter], framing: Framing) -> List<List<F64>> {
+pub fn measure_bands(
+  recording: [F32],
+  pre_emphasis: Emphasis,
+  filters: [Filter],
+  framing: Framing,
+) -> List<List<F64>> {
   require recording.size == framing.sample_count
 
   claim result.size == filters.size and every levels in result { levels.size == framing.count() }
 
   // The filters take what's outside the recording as silence, so an offset would be a step at each
-  // end.
+  // end. So does the pre-emphasis, which is why it comes after the offset is taken out.
   mean = offset.of(recording)
 
   // Bands are filtered one at a time, so that only their envelopes have to be held together.
-  filters.map(
-    filter => envelope.measure(filter.apply(recording.map(sample => F64(sample) - mean)), framing)
-  )
+  filters.map(filter => {
+    fed = emphasis.apply(recording.map(sample => F64(sample) - mean), pre_emphasis)
+    envelope.measure(filter.apply(fed), framing)
+  })
 }
 
 fn decide_frame(envelopes: [F64], rules: Rules) -> List<Channel> {

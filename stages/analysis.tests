@@ -19,7 +19,7 @@ fn changing_chord() -> List<F32> {
 }
 
 fn activity_of(recording: [F32], rules: Rules) -> List<Channel> {
-  analyze(recording, octave_filters(), Framing { sample_count: 800, frame_size: 80 }, rules)
+  analyze(recording, 0.0, octave_filters(), Framing { sample_count: 800, frame_size: 80 }, rules)
 }
 
 // Draws each frame as a word, with a # for each channel that's kept.
