@@ -281,6 +281,8 @@ data Condition {
   smear_db_per_band: u8?,
   carrier: Carrier,
   seed: u64,
+  // This is optional so that many conditions still have none.
+  pre_emphasis: Emphasis?,
 }
 
 fn Condition.settings(self) -> Settings {
@@ -292,6 +294,7 @@ fn Condition.settings(self) -> Settings {
     smear_db_per_band: @smear_db_per_band.map(slope => F64(slope)),
     carrier: @carrier,
     seed: @seed,
+    pre_emphasis: @pre_emphasis else 0.0,
   }
 }
 
@@ -482,6 +485,7 @@ test "a study's conditions give what the plain vocoder gives" {
     smear_db_per_band: each(none, 6.0),
     carrier: each(Carrier.all),
     seed: 2027,
+    pre_emphasis: each(0.0, 0.95),
   })
 }
 
@@ -939,4 +943,25 @@ test "a pre-emphasis outside 0 to 1 is refused, even for a silent or empty recor
   (recording, frames) = each((pair(), 125), (List.filled(128, F32(0)), 1), (List<F32>(), 0))
   settings = Settings { ..keep_one, pre_emphasis }
   expect refusal(recording, settings, recording.size, 4 * frames) == :bad_pre_emphasis
+}
+
+test "with any pre-emphasis, no channel is kept over a stronger one or beyond the number asked for" (
+  condition: Condition,
+  hundredths: u8,
+) {
+  settings = Settings {
+    ..condition.settings(),
+    keep: 1 + condition.keep % 3,
+    disabled: [2],
+    layout: Layout { ..ear, band_count: 8 },
+    pre_emphasis: F64(hundredths % 101) / 100.0,
+  }
+
+  for frame in run(buzz(200), settings).activity.chunks(8) {
+    kept = frame.filter(channel => channel.is_kept)
+    expect kept.size == settings.keep and not frame[2].is_kept
+    for dropped in frame.filter(channel => channel.is_enabled and not channel.is_kept) {
+      expect kept.all(channel => channel.envelope >= dropped.envelope)
+    }
+  }
 }
