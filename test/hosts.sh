@@ -16,4 +16,5 @@ compile call_library
 python3 -B hosts/c/test_make_stimulus.py
 python3 -B hosts/c/test_holes.py
 python3 -B hosts/c/test_places.py
+python3 -B hosts/c/test_emphasis.py
 python3 -B hosts/c/test_readme.py

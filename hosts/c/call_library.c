@@ -10,7 +10,7 @@
 #include <stdlib.h>
 #include <string.h>
 
-enum { MOST = 1 << 17, FIRST_DISABLED = 14 };
+enum { MOST = 1 << 17, FIRST_DISABLED = 15 };
 static float recording[MOST], stimulus[MOST];
 static vocoder_Channel activity[MOST];
 static int64_t disabled[MOST];
@@ -18,7 +18,7 @@ static double edges[MOST];
 static vocoder_Place places[MOST];
 
 // Its arguments are RATE LOW HIGH BANDS SPACING FRAME KEEP SMEAR CARRIER SEED EDGES PLACES SHIFT
-// [DISABLED...]. EDGES and PLACES are lists as Python prints them.
+// PRE_EMPHASIS [DISABLED...]. EDGES and PLACES are lists as Python prints them.
 int main(int argc, char **argv) {
   assert(argc >= FIRST_DISABLED);
   for (int at = FIRST_DISABLED; at < argc; at++) disabled[at - FIRST_DISABLED] = atoi(argv[at]);
@@ -40,6 +40,7 @@ int main(int argc, char **argv) {
       .seed = strtoull(argv[10], NULL, 10),
       .disabled = {.data = disabled, .size = argc - FIRST_DISABLED},
       .placement = {.places = {.data = places, .size = place_count}, .shift_mm = atof(argv[13])},
+      .pre_emphasis = atof(argv[14]),
   };
 
   vocoder_BandListOrProblem played = vocoder_list_places(&settings.layout, &settings.placement);

@@ -159,6 +159,34 @@ static void test_clipping_leaves_every_byte_alone(void) {
   CHECK(memcmp(&before, &trial, sizeof trial) == 0);
 }
 
+static void test_a_bad_pre_emphasis_leaves_every_byte_alone(void) {
+  const double bad[] = {-0.01, 1.01, INFINITY, NAN};
+  for (size_t at = 0; at < sizeof bad / sizeof *bad; at++) {
+    Trial trial, before;
+    prepare(&trial, vocoder_Carrier_noise);
+    trial.settings.pre_emphasis = bad[at];
+    memcpy(&before, &trial, sizeof trial);
+
+    vocoder_ReportOrProblem result = run(&trial);
+    CHECK(result.kind == vocoder_ReportOrProblem_failed && result.failed.kind == vocoder_Problem_bad_pre_emphasis);
+    CHECK(memcmp(&before, &trial, sizeof trial) == 0);
+  }
+}
+
+// A program may have logged these numbers, so a new refusal has to go after them.
+static void test_refusals_keep_their_numbers(void) {
+  const int kinds[] = {
+      vocoder_Problem_bad_frequency_range, vocoder_Problem_bad_band_count,      vocoder_Problem_unusable_band,
+      vocoder_Problem_bad_frame_size,      vocoder_Problem_bad_keep,            vocoder_Problem_no_such_band,
+      vocoder_Problem_bad_smear,           vocoder_Problem_wrong_stimulus_size, vocoder_Problem_wrong_activity_size,
+      vocoder_Problem_bad_sample,          vocoder_Problem_silent_stimulus,     vocoder_Problem_would_clip,
+      vocoder_Problem_too_quiet,           vocoder_Problem_bad_edges,           vocoder_Problem_contradicted_edges,
+      vocoder_Problem_wrong_place_count,   vocoder_Problem_unusable_place,      vocoder_Problem_place_out_of_order,
+      vocoder_Problem_bad_shift,           vocoder_Problem_bad_pre_emphasis,
+  };
+  for (size_t at = 0; at < sizeof kinds / sizeof *kinds; at++) CHECK(kinds[at] == (int)at);
+}
+
 static void test_an_empty_recording_needs_no_buffers(void) {
   vocoder_Settings settings = {.layout = octaves, .frame_size = FRAME_SIZE, .keep = 2};
   vocoder_ReportOrProblem result =
@@ -196,6 +224,8 @@ int main(void) {
   test_threads_leave_each_other_alone();
   test_activity_is_written_frame_by_frame();
   test_clipping_leaves_every_byte_alone();
+  test_a_bad_pre_emphasis_leaves_every_byte_alone();
+  test_refusals_keep_their_numbers();
   test_an_empty_recording_needs_no_buffers();
   test_bands_are_listed();
   test_a_problem_is_explained();

@@ -17,7 +17,7 @@ SPEECH = speech()
 # What the usage text promises when no option is given, in the order of call_library's arguments.
 DEFAULTS = dict(
     rate=16_000, low=100, high=7000, bands=16, spacing=0, frame=128, keep=8, smear=None, carrier=0, seed=0,
-    edges=[], places=[], shift=0,
+    edges=[], places=[], shift=0, pre_emphasis=0,
 )
 
 OCTAVES = dict(low=0, high=0, bands=0, edges=[250, 500, 1000, 2000, 4000], spacing=2)
