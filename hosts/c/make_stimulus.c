@@ -16,6 +16,7 @@ static const char usage[] =
     "  --edges LIST     the bands' edges in Hz, as in 250,500,1000, in place of those three\n"
     "  --places LIST    where each channel plays in Hz, as in 400:800,900:1500 (in its band)\n"
     "  --shift MM       moves the places up the cochlea, or down if it's negative (0)\n"
+    "  --pre-emphasis K feeds the bands x[n] - K * x[n - 1], for a K from 0 to 1 (0)\n"
     "  --keep N         the most channels that a frame keeps (8)\n"
     "  --frame N        the samples in a frame (8 ms of them)\n"
     "  --disable BAND   silences a band, where 0 is the lowest; may be repeated\n"
@@ -108,7 +109,8 @@ static vocoder_Settings parse_options(int argc, char **argv) {
       {"disable", required_argument, NULL, 'd'}, {"smear", required_argument, NULL, 'm'},
       {"tones", no_argument, NULL, 't'},         {"seed", required_argument, NULL, 's'},
       {"edges", required_argument, NULL, 'e'},   {"places", required_argument, NULL, 'a'},
-      {"shift", required_argument, NULL, 'i'},   {0},
+      {"shift", required_argument, NULL, 'i'},   {"pre-emphasis", required_argument, NULL, 'r'},
+      {0},
   };
   vocoder_Settings settings = {
       .layout = {.low_hz = 100, .high_hz = 7000, .band_count = 16, .spacing = vocoder_Spacing_greenwood},
@@ -129,6 +131,7 @@ static vocoder_Settings parse_options(int argc, char **argv) {
       case 'e': parse_edges(optarg, &settings.layout.edges_hz); break;
       case 'a': parse_places(optarg, &settings.placement.places); break;
       case 'i': settings.placement.shift_mm = parse_real(optarg); break;
+      case 'r': settings.pre_emphasis = parse_real(optarg); break;
       case 'k': settings.keep = parse_whole(optarg, INT64_MAX); break;
       case 'f': settings.frame_size = parse_whole(optarg, INT64_MAX); break;
       case 'd': settings.disabled.data[settings.disabled.size++] = parse_whole(optarg, INT64_MAX); break;

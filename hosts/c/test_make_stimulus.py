@@ -163,6 +163,8 @@ class MakeStimulusTest(unittest.TestCase):
         self.assert_condition("--edges 187.5,313,5e3", low=0, high=0, bands=0, edges=[187.5, 313, 5000])
         self.assert_condition("--bands 2 --places 400.5:800,900:1500", bands=2, places=[(400.5, 800), (900, 1500)])
         self.assert_condition("--shift -1.5", shift=-1.5)
+        for pre_emphasis in [0, 0.95, 1]:
+            self.assert_condition(f"--pre-emphasis {pre_emphasis}", pre_emphasis=pre_emphasis)
 
     def test_options_work_together(self):
         self.assert_condition(
@@ -210,6 +212,25 @@ class MakeStimulusTest(unittest.TestCase):
     def test_a_shift_with_no_room_writes_neither_file(self):
         self.assertEqual(self.call("--shift 1").returncode, 1)
         self.assertFalse(self.stimulus.exists() or self.activity.exists())
+
+    def test_pre_emphasis_gives_the_channel_to_a_weak_high_sine(self):
+        angles = (math.tau * at / 16_000 for at in range(16_000))
+        pair = (0.1 * math.sin(375 * angle) + 0.025 * math.sin(3000 * angle) for angle in angles)
+        write_wav(self.recording, array.array("h", (round(x * 32767) for x in pair)))
+        for option, band in [("--pre-emphasis 0.95", 3), ("", 0)]:
+            self.make(f"{OCTAVES_OPTIONS} --keep 1 {option}")
+            header = self.activity.read_text().splitlines()[0]
+            self.assertEqual(header, "frame,band,center_hz,envelope,enabled,kept,drive,played_hz")
+            kept = [[row["band"] for row in frame if row["kept"]] for frame in self.frames(4)]
+            self.assertEqual(kept, [[band]] * 125)
+
+    def test_a_bad_pre_emphasis_writes_neither_file(self):
+        self.assertEqual(self.call("--pre-emphasis 1.5").returncode, 1)
+        self.assertFalse(self.stimulus.exists() or self.activity.exists())
+        for text in ["1.5", "-0.01", "inf", "nan"]:
+            self.assert_refused(f"--pre-emphasis {text}", 1, "the pre-emphasis must be a number from 0 to 1")
+        for option in ["--pre-emphasis much", "--pre-emphasis=", "--pre-emphasis 0,95", "--pre-emphasis 0.95x"]:
+            self.assert_refused(option, 2, "usage:")
 
     def test_the_stimulus_and_the_default_frame_follow_the_recordings_rate(self):
         for rate, frame in [(22_050, 176), (44_100, 353), (96_000, 768)]:
@@ -416,7 +437,8 @@ class MakeStimulusTest(unittest.TestCase):
     def test_a_long_recording_that_is_mostly_silence(self):
         recording = SPEECH * 45 + array.array("h", [0]) * (48_000 * 90)
         write_wav(self.recording, recording, rate=48_000)
-        self.assert_same_level(self.make("--bands 22 --high 20000"), recording)
+        for option in ["", "--pre-emphasis 0.95"]:
+            self.assert_same_level(self.make(f"--bands 22 --high 20000 {option}"), recording)
 
 
 if __name__ == "__main__":
