@@ -47,6 +47,14 @@ pub fn measure_bands(
 
   claim result.size == filters.size and every levels in result { levels.size == framing.count() }
 
+  // Every band is fed the same signal, and its envelope is measured from that alone.
+  claim every band, levels in result {
+    identical(
+      levels,
+      envelope.measure(filters[band].apply(fed_to_bands(recording, pre_emphasis)), framing),
+    )
+  }
+
   // The filters take what's outside the recording as silence, so an offset would be a step at each
   // end. So does the pre-emphasis, which is why it comes after the offset is taken out.
   mean = offset.of(recording)
@@ -56,6 +64,12 @@ pub fn measure_bands(
     fed = emphasis.apply(recording.map(sample => F64(sample) - mean), pre_emphasis)
     envelope.measure(filter.apply(fed), framing)
   })
+}
+
+// The offset is taken out first, so the 0 before the first sample is at the recording's mean.
+spec fn fed_to_bands(recording: [F32], k: F64) -> [F64] {
+  x = recording.map(sample => F64(sample) - offset.of(recording))
+  range_list(0, x.size).map(n => emphasis.emphasized(x, k, n))
 }
 
 fn decide_frame(envelopes: [F64], rules: Rules) -> List<Channel> {
