@@ -68,6 +68,23 @@ inside `vocoder_TRY`.
 With 22 noise bands at 48 kHz, a 3 s sentence took 0.14 s on one core, and ten minutes took 20 s and
 600 MB.
 
+## Give the higher formants a channel
+Speech is strongest at low frequencies, so when few channels are kept they nearly all go there. A
+*pre-emphasis* of k, from 0 to 1, lifts the high frequencies before they're chosen. The bands are fed
+
+    x[n] − k × x[n − 1]
+
+in place of each sample x[n]. The default is 0, which changes nothing, and 0.95 is a usual value at 16 kHz.
+The formula is the same at every sample rate, so the same k lifts a given frequency differently at another.
+```sh
+dist/make_stimulus --bands 22 --keep 4 --pre-emphasis 0.95 --seed 7 \
+  dist/speech.wav dist/lifted.wav dist/lifted.csv
+```
+That prints `level -25.3 dB, gain 5.3 dB, peak 0.398`. In C, add `.pre_emphasis = 0.95` to the settings.
+
+The reported envelopes are those of what the bands were fed, and the choice and the drives go by them. The
+lift isn't undone, so the stimulus is brighter. Its level is still that of the recording as you gave it.
+
 ## Simulate an implant's map
 You can list the bands' *edges* in place of a range and a count. Each channel plays at its *place*, which
 is its band unless you give a low and a high frequency for every channel. Places may touch or leave gaps,
@@ -97,12 +114,13 @@ each channel's final place without a recording. Free its list with `vocoder_drop
 
 ## How the sound is made
 The recording's *offset*, which is the mean of all its samples, is left out first. Its *level* is its RMS
-about that mean. So a recording whose samples are all equal is a silent one.
+about that mean. So a recording whose samples are all equal is a silent one. Any pre-emphasis is applied to
+what's left, where the sample before the first counts as 0, and nothing is added after the last.
 
 1. **Bands** run between the given edges, or are equally wide on the Greenwood, ERB, logarithmic or linear
    scale. A band's or a place's center is halfway on that scale. Each band is a Butterworth band-pass from
    a fourth-order prototype, run forward and backward. So it has no delay, is 3 dB down at its edges, and
-   falls 48 dB an octave. There's no pre-emphasis, so apply any to the recording.
+   falls 48 dB an octave.
 2. **An envelope** is the band's RMS level under a triangular window that's two frames wide. So the
    frame size sets how fast it can change.
 3. **Each frame keeps** its strongest enabled channels, with ties going to the lower band.
@@ -156,6 +174,9 @@ that band with and without it, before the gain. The settings were 16 kHz, 16 Gre
   are fewer. They're the enabled channels with the highest envelopes, and a tie goes to the lower band.
   Each envelope is the one that was measured for that band and frame, whatever the seed, the carrier
   and the channels that are kept, disabled or smeared. Measuring it is only tested.
+- **Pre-emphasis.** Every band's envelope is measured from the same signal, which is the recording without
+  its offset, put through the formula above. With a k of 0, that's exactly the recording without its offset.
+  A k outside 0 to 1, or NaN, is always refused, and no other is refused as a bad pre-emphasis.
 - **The drives.** A disabled channel's drive is zero. Without smearing, so is a dropped channel's, and a
   kept channel's is its envelope. With smearing, an enabled channel's power is what reaches it from the
   kept channels alone, by a formula that follows the code's arithmetic. That this falls by the decibels
@@ -199,7 +220,9 @@ a part in a million. No envelope that's chosen by is NaN.
   32 bands, or 5 with places or a shift, are compared with the plain vocoder in plain.tests.
 - The places' centers, where a shift takes a place, and that places which touch still do after it.
 - That even bands give exactly the same samples when they're given back as edges or as places.
-- That adding a constant to a recording changes neither its level nor its envelopes, beyond rounding.
+- That adding a constant to a recording changes neither its level nor its envelopes, beyond rounding,
+  whatever the pre-emphasis.
+- That a pre-emphasis of 0 gives the activity and the samples that the library gave before it had one.
 - That the level is within a part in ten million, unless the samples are near the smallest float, and the
   report's level and peak. A recording with sound is refused if no channel can play.
 - That a seed repeats every sample: against fixed hashes for up to 22 bands and ten seconds, on several

@@ -19,7 +19,7 @@ def run_c(source):
 class ReadmeTest(unittest.TestCase):
     def test_each_command_prints_what_is_promised(self):
         examples = re.findall(r"```sh\n(.*?)```\nThat prints `(.*?)`", README, re.DOTALL)
-        self.assertEqual(len(examples), 2)
+        self.assertEqual(len(examples), 3)
         for script, report in examples:
             self.assertEqual(run(script).splitlines()[-1], report)
 
