@@ -172,53 +172,56 @@ that band with and without it, before the gain. The settings were 16 kHz, 16 Gre
 **Proved,** of every call of `vocoder_vocode` that returns:
 - **The choice.** Each frame keeps as many channels as were asked for, or all the enabled ones if there
   are fewer. They're the enabled channels with the highest envelopes, and a tie goes to the lower band.
-  Each envelope is the one that was measured for that band and frame, whatever the seed, the carrier
-  and the channels that are kept, disabled or smeared. Measuring it is only tested.
-- **Pre-emphasis.** Every band's envelope is measured from the same signal, which is the recording without
-  its offset, put through the formula above. With a k of 0, that's exactly the recording without its offset.
-  A k outside 0 to 1, or NaN, is always refused, and no other is refused as a bad pre-emphasis.
+- **The envelopes.** Each is the one that was measured for its band and frame. The seed, the carrier and
+  which channels are kept, disabled or smeared don't change it. Measuring it is only tested.
+- **Pre-emphasis.** Every band is fed the recording without its offset, put through x[n] − k × x[n − 1].
+  A k of 0 leaves that signal exactly as it is. A k outside 0 to 1, or NaN, is always refused, and no other
+  is refused as a bad pre-emphasis.
 - **The drives.** A disabled channel's drive is zero. Without smearing, so is a dropped channel's, and a
-  kept channel's is its envelope. With smearing, an enabled channel's power is what reaches it from the
-  kept channels alone, by a formula that follows the code's arithmetic. That this falls by the decibels
-  that were asked for, and never weakens a kept channel, is only tested.
+  kept channel's is its envelope. With smearing, only the kept channels' envelopes feed the drives.
+  That smearing falls by the decibels that were asked for, and never weakens a kept channel, is only tested.
 - **Places don't change the activity.** Each channel's envelope, whether it's kept and its drive are the
   same for any places and shift that are accepted.
 - **What's heard.** Each sample is the report's gain times a sum of carriers, each shaped by its own
   band's drives. A disabled band is never in that sum, and without smearing nor is one that the sample's
-  frame dropped. A frame with no drive is exactly silent. This is about which carriers play. How deep a
-  hole that leaves is only tested.
+  frame dropped. A frame with no drive is exactly silent. How deep a hole a missing carrier leaves is only
+  tested.
 - **Silence.** A recording whose samples are all equal gives an exactly silent stimulus, with a level and
   a peak of 0 and a gain of 1. That its envelopes are 0 is only tested.
-- **The carriers.** A channel's carrier is made from its final place as that's listed, the sample rate,
-  and the seed's generator for that channel. So conditions with the same places and centers, kind of
-  carrier, seed, sample rate and length share their carriers, whatever bands feed them. That what's made
-  is noise that fills the place and stays in it, or a sine at its center, is only tested.
+- **The carriers.** Conditions with the same final places and centers, kind of carrier, seed, sample rate
+  and length share their carriers, whatever bands feed them. That a noise fills its place and stays in it,
+  and that a tone is a sine at its center, are only tested.
 - **Refusals.** A refused call leaves the stimulus and the activity as they were, and its reason is true.
   Bad settings, buffer sizes or samples are always refused as such. Good ones are refused only if the
   recording has sound, and the stimulus would be silent, would clip, or would miss the level once it's
-  rounded to floats. A refusal for clipping gives the peak that the stimulus would have had. These are
-  only tested: which bands and places are too narrow to filter, finding the offset, adding up the
-  energies, that the mix holds no infinity or NaN, and that rounding can only spoil a level under 1e-38.
+  rounded to floats. A refusal for clipping gives the peak that the stimulus would have had. That this
+  peak is never infinite or NaN, and that rounding can only spoil a level under 1e-38, are only tested.
 
 It's also proved that:
-- `vocoder_frame_count` gives just enough frames.
+- `vocoder_frame_count` gives just enough frames for any count of samples from 0 to 2^56.
 - `vocoder_list_bands` gives one band for each that was asked for, with exactly the edges that were given,
   if any were. It refuses every bad layout, and only those, for a true reason.
 - `vocoder_list_places` gives one place for each channel, strictly between 0 Hz and half the sample rate.
-  Without a shift they're exactly the given places, or else the bands, and they rise without overlapping.
-  It refuses every bad layout, place or shift, and only those, for a true reason. If that's a place's
-  limits, it names the lowest channel that misses them before or after the shift. `vocoder_vocode` refuses
-  whatever it does, for the same reason.
+  If there's no shift, they're exactly the given places, or else the bands, and none overlaps the next.
+  It refuses every bad layout, place or shift, and only those, for a true reason. If the reason is that a
+  place is too narrow, low or high, it names the lowest such channel, before or after the shift.
+  `vocoder_vocode` refuses whatever it does, for the same reason.
 
-It isn't proved that a call never panics.
+**Checked on every call:** a stimulus is refused unless its samples lie in -1 to 1, and it has the
+recording's level to a part in a million. An envelope of NaN would abort the process before any channel
+was chosen by it. It isn't proved that a call never aborts.
 
-**Checked on every call:** the samples that are written lie in -1 to 1, and have the recording's level to
-a part in a million. No envelope that's chosen by is NaN.
+**These proofs and checks take three calculations on trust,** which are only tested:
+- Finding the recording's offset.
+- Measuring the level of the recording and of the stimulus.
+- Deciding that a band or a place is too narrow to filter, or too near 0 Hz or half the sample rate. So it's
+  only tested that ordinary bands and places are accepted.
 
 **Only tested,** besides what's named above:
 - The bands' frequencies and filters, against their published formulas. Envelopes and stimuli of up to
-  32 bands, or 5 with places or a shift, are compared with the plain vocoder in plain.tests.
-- The places' centers, where a shift takes a place, and that places which touch still do after it.
+  32 bands, or 5 with places or a shift, are compared with a slow, simple vocoder in plain.tests.
+- The places' centers, where a shift takes a place, and that places which touch still do after it. It
+  isn't proved that shifted places never overlap.
 - That even bands give exactly the same samples when they're given back as edges or as places.
 - That adding a constant to a recording changes neither its level nor its envelopes, beyond rounding,
   whatever the pre-emphasis.
