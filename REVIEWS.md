@@ -55,3 +55,57 @@ README.md or NOTES.md names each of these, so none is a bug. I tried them, and t
 - Noise in 88 places of 100 Hz or more, at 11 sample rates. At most 0.17% of its power lay outside.
 - The samples were the same with subnormal floats flushed to zero, and on Valgrind's simulated processor.
 - 1,024 bands took under 3 s on the speech. Ten minutes at 48 kHz with 22 bands took 19 s and 600 MB.
+
+## 2027-01-09, a second review, at b718cc2
+I found no new bug. The code hasn't changed since the review above, so its three bugs are still open. I
+looked where it didn't: at the sound that's played, the C boundary, the release build and WAV headers.
+
+**One more input for bug 1.** It also happens if the tag is in a proper chunk named `ID3 `, though not in
+one named `id3 `. With
+`{ cat speech.wav; printf 'ID3 \012\0\0\0ID3\3\0\0\0\0\0\0'; cat speech.wav; } > two.wav`, the caller
+should refuse, but it exited with 0 and a stimulus of the first 2 s of the 4 s.
+
+### Gaps, for the owner to decide
+An owner could fairly have wanted each of these, so I don't count them as bugs. The first ones matter most.
+- **A steady tone on a band's edge can flutter.** I gave it 2 s of a 1000 Hz sine of amplitude 0.1 at
+  48 kHz, as one might to calibrate, with `--edges 250,500,1000,2000,4000 --spacing logarithmic --keep 1
+  --tones`. The kept band changed 198 times in 250 frames. At 44.1 kHz it changed 196 times, and at 16 kHz
+  only near the ends. NOTES.md says that either band may win, but not that they may take turns.
+- **A channel that's kept only briefly plays below its drive,** because of its fades. For white noise in 16
+  linear bands, the sound before the gain was 3.7 dB below the drives with 1 kept, 2.4 dB with 4, and 0.1 dB
+  with all. So the table can overstate what was heard. The speech's hiss lost at most 1 dB against its vowels.
+- **In a very short recording, a narrow noise's RMS level isn't 1,** though README.md says so with no
+  exception. Over 200 seeds and 0.1 s, the noise for 100 to 158 Hz, which is the default band 0, was from
+  6.0 dB too low to 2.6 dB too high. At 0.4 s it was right, but that for 100 to 120 Hz was still up to
+  2.7 dB off. So the seed can change a brief vowel's balance. The whole stimulus's level is still matched.
+- **One more sample can end a stimulus with a click.** Over seeds 0 to 49, the last sample was at most
+  0.0013 for the speech's first 4,480 samples, which are 35 whole frames. For its first 4,481 it reached
+  0.16. NOTES.md names this, but README.md doesn't advise cutting gated speech at a whole frame.
+- **The choice in a pause comes from rounding.** I put 1 s of zeros after the speech and kept 4. Adding 100
+  to each 16-bit sample changed the kept channels in 38 of the 375 frames, and bands 14 and 15 were often
+  kept in the silence. So a count of how often each channel is kept should leave out the pauses.
+- **Two equal calls don't give the same bytes of activity.** Every field is the same, but the 6 bytes of
+  padding in each `vocoder_Channel` aren't. A program that checks a repeat by `memcmp`, or by a hash of the
+  buffer, will see a difference. The stimulus's bytes are the same.
+- **The caller doesn't check a header's bytes per sample.** A file that said 16 bits in 4 bytes gave exit 0
+  and a stimulus twice as long. I made that file by hand, and know of no recorder that writes one.
+- **One new path for both outputs leaves a file.** `make_stimulus speech.wav same same` exited with 1, but
+  left the stimulus in `same`.
+
+### What I tried
+- `stet release`, as README.md advises for a study. It passed, and its files were byte for byte those of
+  `stet build` in 15 conditions.
+- Buffers at 32 alignments, that touch, and that overlap. A thread with 80 KB of stack, floating-point
+  traps, and a caller in C++. Memory in use didn't grow over 3,000 calls, some of them refused.
+- `vocoder_TRY` with a bad spacing or carrier, and under 461 limits on memory. The 397 calls that ran out
+  left both buffers and the rounding mode alone, and the rest gave the right samples.
+- The noises of 10 seeds in 4 channels were unrelated, with no correlation over 0.02. One of 30 s didn't
+  repeat, and its level was steady to 0.3 dB. Five filters, narrow and wide, were 3.0 dB down at each edge.
+- Each band's hole with 4, 8 and 16 kept, and with tones, smearing, a shift and pre-emphasis. With noise and
+  16 kept, the depths were within 1 dB of README.md's table for the speech.
+- Dividing a recording by just over its refusal's peak made it fit, in each of 300 conditions.
+- 19 layouts of WAV file, 1,500 damaged headers under the address and undefined-behavior sanitizers, and a
+  file cut at every byte. Nothing crashed, and each cut file was refused. The check on what follows the
+  samples caught every count that left out some of the speech, at 11 levels.
+- Times for long silences, frames of 1 sample, bands next to 0 Hz and half the sample rate, and absurd counts.
+  The slowest was 9 s, for 3 s at 192 kHz in 128 logarithmic bands from 20 Hz.
