@@ -20,6 +20,21 @@ test "noise has a level of 1, and stays in its band" {
   expect power(filter_for(800.0, 1700.0).apply(samples)) > 0.99
 }
 
+// Returns a noise's last sample over its first, which its scale doesn't change.
+fn last_over_first(size: Size) -> Text {
+  var rng = random.new(7)
+  samples = band_noise(size, edit rng)
+  (samples[size - 1] / samples[0]).to_fixed(10)
+}
+
+// A study has to be able to make its stimuli again. This band's filter rings for 238 samples.
+test last_over_first {
+  2    => "1.3246424200"
+  100  => "-0.9064549047"
+  300  => "0.4608899397"
+  4000 => "0.2768419533"
+}
+
 test "noise is as strong at its ends as anywhere else" {
   var rng = random.new(1), firsts = List<F64>(), lasts = List<F64>()
   for _ in 0..400 {

@@ -110,6 +110,60 @@ static void test_a_long_recording_gives_the_known_samples(void) {
   CHECK(study_hash(TEN_SECONDS, vocoder_Spacing_erb, 16, 8, vocoder_Carrier_tone) == 2163800316262415768u);
 }
 
+enum { LONGEST_HUM = 3200 };
+static const size_t hum_sizes[] = {2, 128, 1600, LONGEST_HUM};
+
+typedef struct {
+  float recording[LONGEST_HUM], stimulus[LONGEST_HUM];
+  vocoder_Channel activity[LONGEST_HUM / 128 * 16];
+  size_t frames;
+  vocoder_Report report;
+} Hum;
+
+// Plays a brief 128 Hz sine through the lowest of the caller's default bands, and no other.
+static void play_hum(Hum *hum, size_t size, vocoder_Carrier carrier, uint64_t seed) {
+  static int64_t disabled[] = {1, 2, 3, 4, 5, 6, 7, 8, 9, 10, 11, 12, 13, 14, 15};
+  for (size_t at = 0; at < size; at++) hum->recording[at] = 0.05 * sin(2 * M_PI * 128 * at / 16000);
+  vocoder_Settings settings = {
+      .layout = {.sample_rate_hz = 16000, .low_hz = 100, .high_hz = 7000, .band_count = 16},
+      .frame_size = 128,
+      .keep = 8,
+      .disabled = {.data = disabled, .size = 15},
+      .carrier = carrier,
+      .seed = seed,
+  };
+
+  hum->frames = (size + 127) / 128;
+  vocoder_ReportOrProblem result =
+      vocoder_vocode((vocoder_F32Slice){hum->recording, size}, &settings, (vocoder_MutableF32Slice){hum->stimulus, size},
+                     (vocoder_MutableChannelSlice){hum->activity, hum->frames * 16});
+  CHECK(result.kind == vocoder_ReportOrProblem_ok);
+  hum->report = result.ok;
+}
+
+static uint64_t activity_hash(const Hum *hum) {
+  uint64_t hash = 0;
+  for (const vocoder_Channel *channel = hum->activity; channel < hum->activity + hum->frames * 16; channel++) {
+    uint64_t fields[] = {0, 0, channel->is_enabled, channel->is_kept};
+    memcpy(&fields[0], &channel->envelope, sizeof *fields);
+    memcpy(&fields[1], &channel->drive, sizeof *fields);
+    for (int at = 0; at < 4; at++) hash = hash * 1000003 + fields[at];
+  }
+  return hash;
+}
+
+static void test_a_brief_recording_gives_the_known_activity_and_tones(void) {
+  const uint64_t activities[] = {6072577820302599189u, 108874161286870841u, 4594757034587349725u, 1862890049979433331u};
+  const uint64_t tones[] = {3131285121248733u, 7098609769081378224u, 9913009863634183913u, 10185238373350964302u};
+  for (int at = 0; at < 4; at++) {
+    Hum hum;
+    play_hum(&hum, hum_sizes[at], vocoder_Carrier_noise, 7);
+    CHECK(activity_hash(&hum) == activities[at]);
+    play_hum(&hum, hum_sizes[at], vocoder_Carrier_tone, 7);
+    CHECK(activity_hash(&hum) == activities[at] && hash_of(hum.stimulus, hum_sizes[at]) == tones[at]);
+  }
+}
+
 static void test_a_seed_gives_the_known_samples(void) {
   CHECK(stimulus_hash(vocoder_Carrier_noise) == noise_hash);
   CHECK(stimulus_hash(vocoder_Carrier_tone) == tone_hash);
@@ -220,6 +274,7 @@ int main(void) {
   test_a_seed_gives_the_known_samples();
   test_a_studys_conditions_give_the_known_samples();
   test_a_long_recording_gives_the_known_samples();
+  test_a_brief_recording_gives_the_known_activity_and_tones();
   test_the_callers_rounding_mode_changes_nothing();
   test_threads_leave_each_other_alone();
   test_activity_is_written_frame_by_frame();

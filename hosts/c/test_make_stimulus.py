@@ -1,6 +1,7 @@
 """Runs the built caller on WAV files, and checks what it writes."""
 import array
 import csv
+import hashlib
 import itertools
 import math
 import pathlib
@@ -291,6 +292,17 @@ class MakeStimulusTest(unittest.TestCase):
         first = self.make("--seed 18446744073709551615")
         self.assertEqual(self.make("--seed 18446744073709551615"), first)
         self.assertNotEqual(self.make("--seed 1"), first)
+
+    def test_the_sample_speech_gives_the_known_files(self):
+        for options, expected in [
+            ("", "0408cba35ab7021b"),
+            ("--seed 7", "d770595df25b72ac"),
+            ("--seed 7 --tones", "80fe6acf85c89c7a"),
+            ("--seed 7 --bands 22 --keep 4 --pre-emphasis 0.95", "71ba15bdbd24dcee"),
+        ]:
+            self.make(options)
+            both = self.stimulus.read_bytes() + self.activity.read_bytes()
+            self.assertEqual(hashlib.sha256(both).hexdigest()[:16], expected, options)
 
     def test_clipping_is_refused(self):
         # No noise can reach the level of a full-scale square wave without clipping.
