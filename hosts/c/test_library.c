@@ -164,6 +164,34 @@ static void test_a_brief_recording_gives_the_known_activity_and_tones(void) {
   }
 }
 
+// Band 0's drive runs from its frame's middle to its geometric mean with the nearer neighbor's.
+static double faded_drive(const Hum *hum, size_t at, size_t size) {
+  size_t frame = at / 128;
+  double half = fmin(128, size - frame * 128) / 2, offset = (at % 128 + 0.5 - half) / half;
+  size_t nearer = offset < 0 ? frame - 1 : frame + 1;
+  double drive = hum->activity[frame * 16].drive, neighbor = nearer < hum->frames ? hum->activity[nearer * 16].drive : 0;
+  return (1 - fabs(offset)) * drive + fabs(offset) * sqrt(drive * neighbor);
+}
+
+static void test_a_brief_noise_has_a_level_of_1_whatever_the_seed(void) {
+  for (const size_t *size = hum_sizes; size < hum_sizes + 4; size++) {
+    for (uint64_t seed = 0; seed < 200; seed++) {
+      Hum hum;
+      play_hum(&hum, *size, vocoder_Carrier_noise, seed);
+
+      double mean = 0, noise_energy = 0, stimulus_energy = 0, recording_energy = 0;
+      for (size_t at = 0; at < *size; at++) mean += (double)hum.recording[at] / *size;
+      for (size_t at = 0; at < *size; at++) {
+        noise_energy += pow(hum.stimulus[at] / hum.report.gain / faded_drive(&hum, at, *size), 2);
+        stimulus_energy += pow(hum.stimulus[at], 2);
+        recording_energy += pow(hum.recording[at] - mean, 2);
+      }
+      CHECK(fabs(sqrt(noise_energy / *size) - 1) < 1e-5);
+      CHECK(fabs(sqrt(stimulus_energy / recording_energy) - 1) < 1e-6);
+    }
+  }
+}
+
 static void test_a_seed_gives_the_known_samples(void) {
   CHECK(stimulus_hash(vocoder_Carrier_noise) == noise_hash);
   CHECK(stimulus_hash(vocoder_Carrier_tone) == tone_hash);
@@ -275,6 +303,7 @@ int main(void) {
   test_a_studys_conditions_give_the_known_samples();
   test_a_long_recording_gives_the_known_samples();
   test_a_brief_recording_gives_the_known_activity_and_tones();
+  test_a_brief_noise_has_a_level_of_1_whatever_the_seed();
   test_the_callers_rounding_mode_changes_nothing();
   test_threads_leave_each_other_alone();
   test_activity_is_written_frame_by_frame();
