@@ -536,6 +536,26 @@ test "conditions with one seed share their carriers, whatever is kept, disabled 
   }
 }
 
+// These run from the shortest that has sound to far longer than a wide place's filter rings for.
+type RecordingSize = Int where 2 <= it <= 2000
+
+test "each channel's noise has a level of 1, however brief the recording or narrow its place" (
+  size: RecordingSize,
+  low_hz: u8,
+  widths_hz: [u8; 2],
+  seed: u64,
+) {
+  low = 20.0 + 10.0 * F64(low_hz)
+  middle = low + 10.0 + F64(widths_hz[0])
+  placement = placed_at([(low, middle), (middle, middle + 10.0 + 16.0 * F64(widths_hz[1]))])
+  layout = with_edges([250.0, 1000.0, 4000.0])
+  settings = Settings { layout, frame_size: 1, keep: 1, seed, placement }
+  for channel in 0..2 {
+    noise = carrier_heard(buzz(size), channel, settings)
+    expect (noise.map(sample => sample * sample).sum() / F64(size)).sqrt().is_near(1.0, 1e-6)
+  }
+}
+
 // Returns the share of a ten-second noise's power that's in each quarter of its band.
 fn quarter_shares(sample_rate_hz: F64, low_hz: F64, high_hz: F64, seed: u64) -> List<F64> {
   var rng = random.new(1)
