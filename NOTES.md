@@ -15,6 +15,7 @@ There are none.
 8. Adding a constant to a recording changes neither its level nor its envelopes, beyond rounding.
 9. Where a channel plays never changes its envelope, whether it's kept, or its drive.
 10. A pre-emphasis of 0 changes neither the activity nor any sample.
+11. Every noise has an RMS level of 1 over its recording's length, however brief that is.
 
 ## Other rules
 - A frame keeps its full number of channels even in silence. In a silent recording the lowest enabled

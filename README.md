@@ -130,10 +130,11 @@ what's left, where the sample before the first counts as 0, and nothing is added
    whatever the spacing.
 6. **A carrier** is a tone at the place's center, or noise that's flat between its edges and ends there,
    with no gap between places that touch. For a place of 100 Hz or more, under 0.5% of a ten-second noise's
-   power lies outside the edges. A narrower one spills more, such as 2% at 5 Hz. The carrier has an RMS
-   level of 1, however wide it is. It's multiplied by the drive, which fades in and out inside the frames
-   that have any. It isn't filtered again, so a moving envelope widens a place a little, most of all a
-   narrow one, and more with shorter frames.
+   power lies outside the edges. A narrower one spills more, such as 2% at 5 Hz. A noise has an RMS level
+   of 1 over the recording's length, however narrow or brief it is, and a tone has that over whole cycles.
+   The carrier is multiplied by the drive, which fades in and out inside the frames that have any. It isn't
+   filtered again, so a moving envelope widens a place a little, most of all a narrow one, and more with
+   shorter frames.
 7. **One gain** brings the sum to the recording's level.
 
 ## Preparing a study
@@ -189,8 +190,8 @@ that band with and without it, before the gain. The settings were 16 kHz, 16 Gre
 - **Silence.** A recording whose samples are all equal gives an exactly silent stimulus, with a level and
   a peak of 0 and a gain of 1. That its envelopes are 0 is only tested.
 - **The carriers.** Conditions with the same final places and centers, kind of carrier, seed, sample rate
-  and length share their carriers, whatever bands feed them. That a noise fills its place and stays in it,
-  and that a tone is a sine at its center, are only tested.
+  and length share their carriers, whatever bands feed them. That a noise has a level of 1, fills its
+  place and stays in it, and that a tone is a sine at its center, are only tested.
 - **Refusals.** A refused call leaves the stimulus and the activity as they were, and its reason is true.
   Bad settings, buffer sizes or samples are always refused as such. Good ones are refused only if the
   recording has sound, and the stimulus would be silent, would clip, or would miss the level once it's

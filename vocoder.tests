@@ -642,11 +642,11 @@ fn study_hash(spacing: Spacing, band_count: Int, keep: Int, carrier: Carrier) ->
 
 // These mustn't change without notice either, and hosts/c/test_library.c has them too.
 test study_hash {
-  :greenwood, 22, 22, :noise => 11386858761545099690
+  :greenwood, 22, 22, :noise => 2756257129613528243
   :greenwood, 8, 8, :tone    => 12857269570117834167
-  :erb, 16, 8, :noise        => 2251026511014018555
+  :erb, 16, 8, :noise        => 3526196222187625057
   :erb, 22, 22, :tone        => 5914315110982873375
-  :linear, 8, 4, :noise      => 14618351280342850084
+  :linear, 8, 4, :noise      => 17748371744241318307
   :linear, 12, 1, :tone      => 14337935089211308225
 }
 

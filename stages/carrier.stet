@@ -30,7 +30,8 @@ pub fn make(
   }
 }
 
-// Returns noise that's flat between the band's edges and ends at them, with an RMS level of 1.
+// Returns noise that's flat between the band's edges and ends at them, with an RMS level of 1 over
+// its own length, however short that is.
 //
 // It's made in blocks, each from a random spectrum that's empty outside the band. A block overlaps
 // half of the next, and their sine windows keep the power steady.
@@ -43,14 +44,11 @@ pub fn noise(
 ) -> List<F64> {
   claim result.size == size
 
-  // A few samples say little about a noise's level, so it's measured over the filter's ring at
-  // least.
-  var samples = List.filled(max(size, ring), 0.0)
-
+  var samples = List.filled(size, 0.0)
   block_size = block_size_for(band, sample_rate_hz, ring, size)
   half = block_size / 2
   window = fourier.arc(pi / F64(block_size), block_size).map(point => point.im)
-  for start in 0..samples.size by block_size {
+  for start in 0..size by block_size {
     // The real and imaginary parts are unrelated noises, so each waveform gives two blocks.
     spectrum = random_spectrum(band, sample_rate_hz, block_size, edit rng)
     for at, point in fourier.waveform(spectrum) {
@@ -61,8 +59,7 @@ pub fn noise(
     }
   }
 
-  level = (math.dot(samples, samples) / F64(samples.size)).sqrt()
-  samples.truncate(size)
+  level = (math.dot(samples, samples) / F64(size)).sqrt()
   for edit sample in samples { sample /= level }
   samples
 }
@@ -106,7 +103,7 @@ fn random_spectrum(
   bins
 }
 
-// Returns a sine with an RMS level of 1.
+// Returns a sine whose whole cycles have an RMS level of 1.
 pub fn tone(cycles_per_sample: F64, size: Size, edit rng: random.Rng) -> List<F64> {
   claim result.size == size
 

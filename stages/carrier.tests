@@ -46,10 +46,9 @@ test "noise is as strong at its ends as anywhere else" {
   expect 0.8 < power(firsts) < 1.2 and 0.8 < power(lasts) < 1.2
 }
 
-// If each were scaled to exactly 1 or -1, two bands' noises could cancel.
-test "a noise of one sample isn't scaled by that sample alone" {
+test "a brief noise has a level of 1 too" {
   var rng = random.new(each(0, 1, 2))
-  expect (band_noise(1, edit rng)[0].abs() - 1.0).abs() > 1e-6
+  expect power(band_noise(each(1, 2, 237, 238, 239), edit rng)).is_near(1.0, 1e-12)
 }
 
 // This noise's blocks begin every 8,192 samples, and a listener could hear a swell or a click

@@ -97,11 +97,11 @@ static uint64_t study_hash(size_t size, vocoder_Spacing spacing, int band_count,
 }
 
 static void test_a_studys_conditions_give_the_known_samples(void) {
-  CHECK(study_hash(SAMPLES, vocoder_Spacing_greenwood, 22, 22, vocoder_Carrier_noise) == 11386858761545099690u);
+  CHECK(study_hash(SAMPLES, vocoder_Spacing_greenwood, 22, 22, vocoder_Carrier_noise) == 2756257129613528243u);
   CHECK(study_hash(SAMPLES, vocoder_Spacing_greenwood, 8, 8, vocoder_Carrier_tone) == 12857269570117834167u);
-  CHECK(study_hash(SAMPLES, vocoder_Spacing_erb, 16, 8, vocoder_Carrier_noise) == 2251026511014018555u);
+  CHECK(study_hash(SAMPLES, vocoder_Spacing_erb, 16, 8, vocoder_Carrier_noise) == 3526196222187625057u);
   CHECK(study_hash(SAMPLES, vocoder_Spacing_erb, 22, 22, vocoder_Carrier_tone) == 5914315110982873375u);
-  CHECK(study_hash(SAMPLES, vocoder_Spacing_linear, 8, 4, vocoder_Carrier_noise) == 14618351280342850084u);
+  CHECK(study_hash(SAMPLES, vocoder_Spacing_linear, 8, 4, vocoder_Carrier_noise) == 17748371744241318307u);
   CHECK(study_hash(SAMPLES, vocoder_Spacing_linear, 12, 1, vocoder_Carrier_tone) == 14337935089211308225u);
 }
 
