@@ -14,6 +14,7 @@ dist/test_library
 compile make_stimulus
 compile call_library
 python3 -B hosts/c/test_make_stimulus.py
+python3 -B hosts/c/test_outputs.py
 python3 -B hosts/c/test_holes.py
 python3 -B hosts/c/test_places.py
 python3 -B hosts/c/test_emphasis.py
