@@ -16,6 +16,8 @@ There are none.
 9. Where a channel plays never changes its envelope, whether it's kept, or its drive.
 10. A pre-emphasis of 0 changes neither the activity nor any sample.
 11. Every noise has an RMS level of 1 over its recording's length, however brief that is.
+12. When the caller exits with 0, each output holds just what it should, for the whole recording. When it
+    exits with 1, it has made no mismatched pair.
 
 ## Other rules
 - A frame keeps its full number of channels even in silence. In a silent recording the lowest enabled
@@ -72,4 +74,6 @@ There are none.
 - The caller refuses a WAV file that's shorter than its header says, or that may hold more sound than
   its header counts. Other chunks, ID3 tags and zeros may follow the samples.
 - The caller won't use one file for two of the recording, the stimulus, the activity and its report.
-- If the caller can't write an output, it exits with 1, but may already have replaced the stimulus.
+- The caller writes into an old output and doesn't replace it, so its links and permissions stay.
+- A pipe whose reader has left, or a limit on a file's size, is a failed write like any other.
+- A named pipe is only opened when its turn comes, so after a failure its reader may still be waiting.

@@ -16,6 +16,17 @@ That prints `level -25.3 dB, gain -0.1 dB, peak 0.254`. The caller takes any mon
 in place of the synthetic speech, and lists its options when it's run with no arguments. For a study,
 write `stet release` in place of `stet build`, which proves the claims and runs the tests first.
 
+## The caller's files
+An output may be an ordinary file, a link, a named pipe or a device. The stimulus is written and closed
+before the table, so one reader can take two named pipes in turn.
+
+The caller exits with 1 if it fails, and never leaves a stimulus beside another run's table:
+- If it refuses the recording or the settings, an output can't be opened, or both are one file, it changes
+  no file and leaves no new one.
+- If writing fails, as on a full disk, it removes the files that it made and empties the other ordinary
+  outputs. So **an old pair at those paths is lost.**
+- If only the report can't be printed, the whole new pair may be left.
+
 ## Call it from C
 ```c
 #include "vocoder.h"

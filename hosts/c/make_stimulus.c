@@ -3,7 +3,9 @@
 #include "wav.h"
 
 #include <errno.h>
+#include <fcntl.h>
 #include <getopt.h>
+#include <signal.h>
 #include <sys/stat.h>
 #include <unistd.h>
 
@@ -24,7 +26,43 @@ static const char usage[] =
     "  --tones          plays tones in place of noise\n"
     "  --seed N         chooses the noise, or the tones' phases (0)\n";
 
+typedef struct {
+  const char *path;
+  FILE *file;
+  bool is_new, is_emptied;  // What this run has done to an ordinary file.
+} Output;
+
+// The pair that's being written. It's global so that any failure can discard it.
+enum { STIMULUS, ACTIVITY, OUTPUT_COUNT };
+static Output outputs[OUTPUT_COUNT];
+
+// If the path is a symbolic link, this keeps it and removes what it leads to.
+static bool remove_file(const char *path) {
+  struct stat found;
+  if (lstat(path, &found)) return false;
+  if (!S_ISLNK(found.st_mode)) return !unlink(path);
+
+  char *target = realpath(path, NULL);
+  bool is_removed = target && !unlink(target);
+  free(target);
+  return is_removed;
+}
+
+// Removes each file that this run made, and empties any other whose old contents are lost. Call it
+// before printing an error, since an output takes standard error's number if that was closed.
+static void discard_outputs(void) {
+  for (Output *output = outputs; output < outputs + OUTPUT_COUNT; output++) {
+    if (output->file) fclose(output->file);
+  }
+  for (Output *output = outputs; output < outputs + OUTPUT_COUNT; output++) {
+    bool is_left = output->is_emptied && truncate(output->path, 0);
+    if (output->is_new) is_left = !remove_file(output->path);
+    if (is_left) fprintf(stderr, "make_stimulus: %s: it's unfinished, and couldn't be discarded\n", output->path);
+  }
+}
+
 static _Noreturn void stop(const char *subject, const char *reason) {
+  discard_outputs();
   fprintf(stderr, "make_stimulus: %s: %s\n", subject, reason);
   exit(1);
 }
@@ -170,6 +208,7 @@ static void check_files_differ(const char *recording, const char *stimulus, cons
     is_file[at] = exists && S_ISREG(files[at].st_mode);
     for (int earlier = 0; earlier < at && is_file[at]; earlier++) {
       if (is_file[earlier] && files[earlier].st_dev == files[at].st_dev && files[earlier].st_ino == files[at].st_ino) {
+        discard_outputs();
         fprintf(stderr, "make_stimulus: %s and %s are the same file\n", paths[earlier], paths[at]);
         exit(1);
       }
@@ -177,14 +216,47 @@ static void check_files_differ(const char *recording, const char *stimulus, cons
   }
 }
 
-static FILE *open_file(const char *path, const char *mode) {
-  FILE *file = fopen(path, mode);
-  if (!file) stop(path, strerror(errno));
-  return file;
+static void close_file(FILE *file, const char *path) {
+  bool has_failed = ferror(file);
+  if (fclose(file) || has_failed) stop(path, strerror(errno));
 }
 
-static void close_file(FILE *file, const char *path) {
-  if (ferror(file) || fclose(file)) stop(path, strerror(errno));
+// Returns an output's file, and opens it if that's still to do. That leaves its contents as they are.
+static FILE *open_output(Output *output) {
+  if (output->file) return output->file;
+
+  bool is_missing = access(output->path, F_OK) && errno == ENOENT;
+  int descriptor = open(output->path, O_WRONLY | O_CREAT, 0666);
+  output->is_new = descriptor >= 0 && is_missing;
+  if (descriptor < 0 || !(output->file = fdopen(descriptor, "wb"))) stop(output->path, strerror(errno));
+  return output->file;
+}
+
+// Stops unless an output can be opened. A pipe is left until its turn, since opening it waits for a
+// reader, who may be waiting for the output before it to end.
+static void reserve_output(Output *output, const char *path) {
+  struct stat found;
+  output->path = path;
+  if (stat(path, &found) || !S_ISFIFO(found.st_mode)) {
+    open_output(output);
+  } else if (access(path, W_OK)) {
+    stop(path, strerror(errno));
+  }
+}
+
+static void empty_output(Output *output) {
+  struct stat found;
+  if (!output->file) return;
+  if (fstat(fileno(output->file), &found)) stop(output->path, strerror(errno));
+  if (!S_ISREG(found.st_mode)) return;
+  if (ftruncate(fileno(output->file), 0)) stop(output->path, strerror(errno));
+  output->is_emptied = true;
+}
+
+static void close_output(Output *output) {
+  FILE *file = output->file;
+  output->file = NULL;
+  close_file(file, output->path);
 }
 
 static void write_activity(FILE *file, vocoder_MutableChannelSlice activity, vocoder_BandList bands,
@@ -199,13 +271,18 @@ static void write_activity(FILE *file, vocoder_MutableChannelSlice activity, voc
 }
 
 int main(int argc, char **argv) {
+  // A pipe whose reader has left, or a limit on a file's size, should fail a write as a full disk does.
+  signal(SIGPIPE, SIG_IGN);
+  signal(SIGXFSZ, SIG_IGN);
+
   vocoder_Settings settings = parse_options(argc, argv);
   if (argc - optind != 3) stop_with_usage();
   const char *recording_path = argv[optind], *stimulus_path = argv[optind + 1], *activity_path = argv[optind + 2];
   check_files_differ(recording_path, stimulus_path, activity_path);
 
   Sound recording;
-  FILE *file = open_file(recording_path, "rb");
+  FILE *file = fopen(recording_path, "rb");
+  if (!file) stop(recording_path, strerror(errno));
   if (!read_wav(file, &recording)) stop(recording_path, "not a whole mono 16-bit PCM WAV file");
   close_file(file, recording_path);
   settings.layout.sample_rate_hz = recording.rate;
@@ -228,15 +305,23 @@ int main(int argc, char **argv) {
   check_written_level(stimulus, report.ok.level);
 
   // The output files are opened only now, so that a refusal leaves them untouched too.
-  file = open_file(stimulus_path, "wb");
-  write_wav(file, stimulus);
-  close_file(file, stimulus_path);
+  reserve_output(&outputs[STIMULUS], stimulus_path);
+  reserve_output(&outputs[ACTIVITY], activity_path);
 
-  // If the stimulus is a new file, it's only now that the activity's path can be seen to lead to it.
+  // If an output is a new file, it's only now that the other's path can be seen to lead to it.
   check_files_differ(recording_path, stimulus_path, activity_path);
-  file = open_file(activity_path, "w");
-  write_activity(file, activity, bands.ok, places.ok);
-  close_file(file, activity_path);
+
+  // Both are emptied before either is written, so even a run that's killed mixes no old with new.
+  file = open_output(&outputs[STIMULUS]);
+  empty_output(&outputs[STIMULUS]);
+  empty_output(&outputs[ACTIVITY]);
+  write_wav(file, stimulus);
+  close_output(&outputs[STIMULUS]);
+  write_activity(open_output(&outputs[ACTIVITY]), activity, bands.ok, places.ok);
+  close_output(&outputs[ACTIVITY]);
+
+  // The pair is whole, so it stays even if the report can't be printed.
+  memset(outputs, 0, sizeof outputs);
   printf("level %.1f dB, gain %.1f dB, peak %.3f\n", 20 * log10(report.ok.level), 20 * log10(report.ok.gain),
          report.ok.peak);
   close_file(stdout, "standard output");
