@@ -82,6 +82,15 @@ def extensible_chunk(encoding=1, bits=16):
     return format_chunk(0xFFFE, bits, struct.pack("<HHI", 22, bits, 4) + guid)
 
 
+ID3V1 = b"TAG" + bytes(125)
+
+
+def id3v2(version, contents, flags=0):
+    """Returns a tag, whose size has 7 bits in each byte. Only version 2.4 has a flag for a footer."""
+    header = bytes([version, 0, flags, *(len(contents) >> shift & 0x7F for shift in [21, 14, 7, 0])])
+    return b"ID3" + header + contents + (b"3DI" + header if version == 4 and flags & 0x10 else b"")
+
+
 class MakeStimulusTest(unittest.TestCase):
     def setUp(self):
         folder = tempfile.TemporaryDirectory()
@@ -355,6 +364,25 @@ class MakeStimulusTest(unittest.TestCase):
         for tail in [bytes(1), bytes(468), notes[:-1], notes[:-1] + notes, b"TAG" + b"\xff" * 125, b"ID3\3" + bytes(6)]:
             self.recording.write_bytes(whole + tail)
             self.assertEqual(self.make(), expected)
+
+    def test_no_sound_after_an_id3_tag_is_left_out_without_warning(self):
+        self.make()
+        whole, *usual = (path.read_bytes() for path in self.paths)
+        tag = id3v2(3, bytes(300))
+        for case, tail in enumerate([ID3V1, tag, id3v2(4, bytes(300), 0x10), chunk(b"ID3 ", tag), tag + ID3V1]):
+            with self.subTest(case=case):
+                self.recording.write_bytes(whole + tail)
+                self.make()
+                self.assertTrue([self.stimulus.read_bytes(), self.activity.read_bytes()] == usual)
+                for more in [whole, SPEECH.tobytes()]:
+                    self.recording.write_bytes(whole + tail + more)
+                    self.assert_refused("", 1, "not a whole mono")
+
+    def test_an_id3_tag_that_is_cut_short_is_refused(self):
+        whole = self.recording.read_bytes()
+        for tail in [b"TAG" + bytes(60), id3v2(3, bytes(300))[:-100]]:
+            self.recording.write_bytes(whole + tail)
+            self.assert_refused("", 1, "not a whole mono")
 
     def test_a_recording_in_another_encoding_is_refused(self):
         plain = [format_chunk(bits=8), format_chunk(bits=24), format_chunk(encoding=3), b""]
