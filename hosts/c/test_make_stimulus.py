@@ -5,6 +5,7 @@ import hashlib
 import itertools
 import math
 import pathlib
+import random
 import struct
 import subprocess
 import tempfile
@@ -89,6 +90,20 @@ def id3v2(version, contents, flags=0):
     """Returns a tag, whose size has 7 bits in each byte. Only version 2.4 has a flag for a footer."""
     header = bytes([version, 0, flags, *(len(contents) >> shift & 0x7F for shift in [21, 14, 7, 0])])
     return b"ID3" + header + contents + (b"3DI" + header if version == 4 and flags & 0x10 else b"")
+
+
+def draw_trailer(rng):
+    """Returns a tag or a chunk that may follow the samples. What it holds may look like sound or like a tag."""
+    size = rng.choice([0, 1, 127, 128, rng.randrange(400), 16_384 + rng.randrange(400)])
+    filler = rng.choice([b"\0", b"RIFF", b"TAG", b"Title ", rng.randbytes(500)])
+    contents, fields = ((filler * 20_000)[:count] for count in [size, 125])
+    return rng.choice([
+        b"TAG" + fields,
+        id3v2(rng.choice([2, 3]), contents, rng.randrange(256)),
+        id3v2(4, contents, rng.randrange(16) << 4),
+        chunk(b"ID3 ", id3v2(3, contents * 2)),
+        chunk(rng.choice([b"id3 ", b"ID32", b"LIST"]), contents * 2),
+    ])
 
 
 class MakeStimulusTest(unittest.TestCase):
@@ -382,6 +397,34 @@ class MakeStimulusTest(unittest.TestCase):
         whole = self.recording.read_bytes()
         for tail in [b"TAG" + bytes(60), id3v2(3, bytes(300))[:-100]]:
             self.recording.write_bytes(whole + tail)
+            self.assert_refused("", 1, "not a whole mono")
+
+    def test_whatever_follows_the_samples_covers_exactly_its_own_length(self):
+        write_wav(self.recording, SPEECH[3000:3200])
+        whole, expected = self.recording.read_bytes(), self.make("--bands 1")
+        for seed in range(150):
+            with self.subTest(seed=seed):
+                rng = random.Random(seed)
+                *others, last = (draw_trailer(rng) for _ in range(rng.randint(1, 3)))
+                start = whole + b"".join(other + bytes(rng.choice([0, 0, 1, 50])) for other in others)
+                self.recording.write_bytes(start + last + bytes(rng.choice([0, 0, 1, 50])))
+                self.assertEqual(self.make("--bands 1"), expected)
+
+                # It may not be a byte short or a byte long, and nothing that may be sound may follow it.
+                cuts = [last[:-1], last[: rng.randrange(1, len(last))], last[: rng.randrange(1, 8)]]
+                for end in [*cuts, *(last + more for more in [b"\1", whole, whole[36:], whole[44:]])]:
+                    self.recording.write_bytes(start + end)
+                    self.assert_refused("--bands 1", 1, "not a whole mono")
+
+    def test_an_id3_tags_size_has_7_bits_in_each_of_its_bytes(self):
+        whole, expected = self.recording.read_bytes(), self.make()
+        tag = id3v2(3, b"\xff" * (1 << 21 | 2 << 14 | 3 << 7 | 4))
+        self.recording.write_bytes(whole + tag)
+        self.assertEqual(self.make(), expected)
+
+        # With an eighth bit set, there's no telling where the tag ends.
+        for at in range(6, 10):
+            self.recording.write_bytes(whole + tag[:at] + bytes([tag[at] | 0x80]) + tag[at + 1 :] + bytes(1 << 22))
             self.assert_refused("", 1, "not a whole mono")
 
     def test_a_recording_in_another_encoding_is_refused(self):
