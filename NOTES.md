@@ -71,8 +71,9 @@ There are none.
 - A 16-bit file matches the level within 0.1 dB. The caller rounds the stimulus without dither, and
   refuses one that would miss by more, as happens to speech below about -85 dB full scale. A refusal
   leaves its output files alone.
-- The caller refuses a WAV file that's shorter than its header says, or that may hold more sound than
-  its header counts. Other chunks, ID3 tags and zeros may follow the samples.
+- After the samples, whatever begins with `TAG` is a version 1 tag, even if it could be a chunk's name.
+  A version 2 tag is refused if a byte of its size has its top bit set, and only from version 2.4 on does
+  its flag for a footer count.
 - The caller won't use one file for two of the recording, the stimulus, the activity and its report.
 - The caller writes into an old output and doesn't replace it, so its links and permissions stay.
 - A pipe whose reader has left, or a limit on a file's size, is a failed write like any other.

@@ -17,6 +17,14 @@ in place of the synthetic speech, and lists its options when it's run with no ar
 write `stet release` in place of `stet build`, which proves the claims and runs the tests first.
 
 ## The caller's files
+The recording may be a file or a pipe. It's refused if it's shorter than its header says, or may hold more
+sound than its header counts, as two joined recordings do. Only these may follow its samples, in any order:
+- Zeros.
+- A chunk of any name but `data` or `RIFF`, which covers the size that it declares. So does one named `ID3 `.
+- An ID3 tag. Version 1 covers 128 bytes, and version 2 covers what it declares, with any footer.
+
+Anything else is refused, and so is a chunk or a tag that's cut short.
+
 An output may be an ordinary file, a link, a named pipe or a device. The stimulus is written and closed
 before the table, so one reader can take two named pipes in turn.
 

@@ -66,21 +66,42 @@ static bool read_samples(FILE *file, uint32_t size, Sound *sound) {
   return !feof(file) && !ferror(file) && skip_bytes(file, size % 2);
 }
 
+// Reads past the rest of an ID3 version 2 tag. Returns false if it's cut short, or its size is malformed.
+static bool skip_id3v2(FILE *file, int version) {
+  enum { HAS_FOOTER = 0x10, FOOTER_SIZE = 10 };
+  unsigned char header[6];  // The revision, the flags, and a size with 7 bits in each byte.
+  if (!fread(header, sizeof header, 1, file)) return false;
+
+  uint32_t size = 0;
+  for (int at = 2; at < 6; at++) {
+    if (header[at] > 0x7F) return false;
+    size = size << 7 | header[at];
+  }
+
+  // Only version 2.4 and later have footers.
+  return skip_bytes(file, version >= 4 && header[1] & HAS_FOOTER ? size + FOOTER_SIZE : size);
+}
+
+// Reads past the chunk or the ID3 tag that begins with these four bytes. Some programs append a tag
+// with no chunk around it. Returns false if it's neither, is cut short, or may hold more sound.
+static bool skip_trailer(FILE *file, const unsigned char name[4]) {
+  enum { ID3V1_SIZE = 128 };
+  if (!memcmp(name, "TAG", 3)) return skip_bytes(file, ID3V1_SIZE - 4);
+
+  // A version 2 tag's fourth byte is a small number, which tells it from a chunk named "ID3 ".
+  bool is_chunk = isprint(name[0]) && isprint(name[1]) && isprint(name[2]) && isprint(name[3]);
+  if (!is_chunk) return !memcmp(name, "ID3", 3) && skip_id3v2(file, name[3]);
+  return memcmp(name, "data", 4) && memcmp(name, "RIFF", 4) && skip_bytes(file, get_number(file, 4));
+}
+
 // Reads what follows the samples. Returns false if it may be more sound, which would be left out
 // unnoticed. A recorder that was interrupted leaves a header that counts too few samples.
 static bool read_ending(FILE *file) {
   for (int first; (first = getc(file)) != EOF;) {
     if (first == 0) continue;  // Padding.
 
-    unsigned char tag[4] = {first};
-    if (!fread(tag + 1, 3, 1, file)) return false;
-
-    // Some programs append an ID3 tag, with no chunk around it.
-    if (!memcmp(tag, "ID3", 3) || !memcmp(tag, "TAG", 3)) return true;
-
-    bool is_chunk = isprint(tag[0]) && isprint(tag[1]) && isprint(tag[2]) && isprint(tag[3]);
-    if (!is_chunk || !memcmp(tag, "data", 4) || !memcmp(tag, "RIFF", 4)) return false;
-    if (!skip_bytes(file, get_number(file, 4))) return false;
+    unsigned char name[4] = {first};
+    if (!fread(name + 1, 3, 1, file) || !skip_trailer(file, name)) return false;
   }
   return !ferror(file);
 }
