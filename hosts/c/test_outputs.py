@@ -96,6 +96,31 @@ class SampleSpeechTest(CallerTest):
         self.assertEqual((done.returncode, done.stdout), (1, b""))
         self.assert_no_mismatch(before)
 
+    def test_a_piped_standard_output_is_refused_as_an_output(self):
+        for outputs in [(self.stimulus, "/dev/stdout"), ("/dev/stdout", self.activity)]:
+            with self.subTest(outputs=outputs):
+                self.assertIn(b"same file", self.assert_refused(*outputs))
+
+    def test_one_pipe_is_refused_as_both_outputs(self):
+        reader, writer = os.pipe()
+        with subprocess.Popen(["wc", "-c"], stdin=reader, stdout=subprocess.PIPE) as counter:
+            os.close(reader)
+            with open(writer, "wb"):
+                os.set_inheritable(writer, True)
+                self.assert_refused(f"/dev/fd/{writer}", f"/dev/fd/{writer}")
+            self.assertEqual(int(counter.stdout.read()), 0)
+
+    def test_the_recording_and_the_report_may_each_have_a_pipe(self):
+        usual = self.make_pair()
+        self.start_again()
+        contents, self.recording = self.recording.read_bytes(), "/dev/stdin"
+        done = self.call(self.stimulus, self.activity, input=contents)
+        self.assertEqual((done.returncode, done.stdout), (0, USUAL_REPORT))
+        self.assertTrue([self.stimulus.read_bytes(), self.activity.read_bytes()] == usual)
+
+    def test_the_null_device_may_take_both_outputs_and_the_report(self):
+        self.assertEqual(self.call("/dev/null", "/dev/null", stdout=subprocess.DEVNULL).returncode, 0)
+
     def test_one_reader_may_take_two_named_pipes_in_turn(self):
         usual = self.make_pair()
         self.start_again()
