@@ -225,6 +225,35 @@ class EveryKindTest(CallerTest):
                 self.assert_refused(path, path)
                 self.assert_refused(*[path, alias][::order])
 
+    def test_the_stimulus_the_table_and_the_report_each_arrive_alone_or_not_at_all(self):
+        expected = [*self.make_pair(), self.call(self.stimulus, self.activity).stdout]
+        for kind, is_linked in itertools.product(["old file", "named pipe", "pipe"], [False, True]):
+            # Each of the three goes to any of three destinations.
+            for choice in itertools.product(range(3), repeat=3):
+                with self.subTest(kind=kind, is_linked=is_linked, choice=choice):
+                    self.start_again()
+                    paths, readers = zip(*(self.prepare(kind, self.folder / name) for name in "abc"))
+                    *outputs, report_path = (paths[at] for at in choice)
+                    if is_linked:
+                        self.stimulus.symlink_to(outputs[0])
+                        self.activity.symlink_to(outputs[1])
+                        outputs = [self.stimulus, self.activity]
+
+                    with open(os.open(report_path, os.O_WRONLY), "wb") as report:
+                        if len(set(choice)) < 3:
+                            self.assertIn(b"same file", self.assert_refused(*outputs, stdout=report))
+                            self.assertFalse("pipe" in kind and any(read() for read in readers))
+                        else:
+                            if "file" in kind:
+                                report.truncate()
+                            self.assertEqual(self.call(*outputs, stdout=report).returncode, 0)
+                            self.assertTrue([readers[at]() for at in choice] == expected)
+
+    def test_a_terminal_may_take_both_outputs_and_the_report(self):
+        _, terminal = (self.enterContext(open(end, "wb")) for end in os.openpty())
+        path = os.ttyname(terminal.fileno())
+        self.assertEqual(self.call(path, path, stdout=terminal).returncode, 0)
+
     def test_no_mismatch_is_left_if_either_output_cannot_be_written(self):
         for working, bad, order in itertools.product(WORKING, UNWRITABLE, [1, -1]):
             with self.subTest(kinds=(kinds := [working, bad][::order])):
