@@ -74,7 +74,8 @@ There are none.
 - After the samples, whatever begins with `TAG` is a version 1 tag, even if it could be a chunk's name.
   A version 2 tag is refused if a byte of its size has its top bit set, and only from version 2.4 on does
   its flag for a footer count.
-- The caller won't use one file for two of the recording, the stimulus, the activity and its report.
+- Any character device may be shared as a terminal may, but a block device counts as a file. A named pipe
+  that brought the recording may then take an output.
 - The caller writes into an old output and doesn't replace it, so its links and permissions stay.
 - A pipe whose reader has left, or a limit on a file's size, is a failed write like any other.
 - A named pipe is only opened when its turn comes, so after a failure its reader may still be waiting.

@@ -26,11 +26,13 @@ sound than its header counts, as two joined recordings do. Only these may follow
 Anything else is refused, and so is a chunk or a tag that's cut short.
 
 An output may be an ordinary file, a link, a named pipe or a device. The stimulus is written and closed
-before the table, so one reader can take two named pipes in turn.
+before the table, so one reader can take two named pipes in turn. The report goes to standard output.
+No two of those three may share a file or a pipe, by whatever names, and none may go to the recording's
+file. They may share a terminal or the null device.
 
 The caller exits with 1 if it fails, and never leaves a stimulus beside another run's table:
-- If it refuses the recording or the settings, an output can't be opened, or both are one file, it changes
-  no file and leaves no new one.
+- If it refuses the recording or the settings, an output can't be opened, or a file or a pipe is shared,
+  it writes to no output and leaves no new file.
 - If writing fails, as on a full disk, it removes the files that it made and empties the other ordinary
   outputs. So **an old pair at those paths is lost.**
 - If only the report can't be printed, the whole new pair may be left.

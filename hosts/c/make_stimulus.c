@@ -196,16 +196,17 @@ static void check_written_level(Sound stimulus, double level) {
   }
 }
 
-// Stops if an output would overwrite the recording or another output, by any name. The report goes to
-// standard output, so that counts too. A device such as /dev/null may be shared.
+// Stops if an output would overwrite the recording, or share a file or a pipe with another output, by
+// any name. The report goes to standard output, so that counts too. A character device, such as a
+// terminal or /dev/null, may be shared. So may the recording's pipe, which is read to its end first.
 static void check_files_differ(const char *recording, const char *stimulus, const char *activity) {
   const char *paths[] = {"standard output", recording, stimulus, activity};
-  enum { COUNT = sizeof paths / sizeof *paths };
+  enum { RECORDING = 1, COUNT = sizeof paths / sizeof *paths };
   struct stat files[COUNT];
   bool is_file[COUNT];
   for (int at = 0; at < COUNT; at++) {
     bool exists = !(at == 0 ? fstat(STDOUT_FILENO, &files[at]) : stat(paths[at], &files[at]));
-    is_file[at] = exists && S_ISREG(files[at].st_mode);
+    is_file[at] = exists && (at == RECORDING ? S_ISREG(files[at].st_mode) : !S_ISCHR(files[at].st_mode));
     for (int earlier = 0; earlier < at && is_file[at]; earlier++) {
       if (is_file[earlier] && files[earlier].st_dev == files[at].st_dev && files[earlier].st_ino == files[at].st_ino) {
         discard_outputs();

@@ -7,6 +7,7 @@ import signal
 import socket
 import subprocess
 import tempfile
+import time
 import unittest
 
 from sample_speech import write_wav
@@ -130,6 +131,21 @@ class SampleSpeechTest(CallerTest):
         with subprocess.Popen(["timeout", "60", *command], stdout=subprocess.PIPE) as caller:
             for pipe, expected in zip([self.stimulus, self.activity], usual):
                 self.assertTrue(subprocess.check_output(["cat", pipe], timeout=60) == expected)
+            self.assertEqual((caller.stdout.read(), caller.wait()), (USUAL_REPORT, 0))
+
+    def test_the_named_pipe_that_brought_the_recording_may_take_the_stimulus(self):
+        usual = self.make_pair()
+        self.start_again()
+        os.mkfifo(self.stimulus)
+        command = ["dist/make_stimulus", self.stimulus, self.stimulus, self.activity]
+        with subprocess.Popen(["timeout", "60", *command], stdout=subprocess.PIPE) as caller:
+            subprocess.run(["cp", self.recording, self.stimulus], timeout=60)
+
+            # The table's file is made once the caller has read the whole recording.
+            while not self.activity.exists() and caller.poll() is None:
+                time.sleep(0.01)
+            self.assertIsNone(caller.poll())
+            self.assertTrue(subprocess.check_output(["cat", self.stimulus], timeout=60) == usual[0])
             self.assertEqual((caller.stdout.read(), caller.wait()), (USUAL_REPORT, 0))
 
     def test_a_stimulus_is_written_through_a_symbolic_link(self):
