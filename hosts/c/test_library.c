@@ -277,6 +277,30 @@ static void test_an_empty_recording_needs_no_buffers(void) {
   CHECK(result.kind == vocoder_ReportOrProblem_ok && result.ok.level == 0);
 }
 
+static void test_a_bad_count_of_samples_is_refused(void) {
+  const int64_t bad[] = {-1, INT64_MIN, (INT64_C(1) << 56) + 1, INT64_MAX};
+  for (size_t at = 0; at < sizeof bad / sizeof *bad; at++) {
+    vocoder_IntOrProblem frames = vocoder_frame_count(bad[at], 128);
+    CHECK(frames.kind == vocoder_IntOrProblem_failed);
+
+    const char *subject = "the count of samples";
+    vocoder_Text text = vocoder_explain(&frames.failed);
+    CHECK(text.size > strlen(subject) && memcmp(text.data, subject, strlen(subject)) == 0);
+    vocoder_drop_Text(&text);
+
+    frames = vocoder_frame_count(bad[at], 0);
+    CHECK(frames.kind == vocoder_IntOrProblem_failed && frames.failed.kind == vocoder_Problem_bad_frame_size);
+  }
+}
+
+static void test_frames_are_counted(void) {
+  const int64_t samples[] = {0, 129, INT64_C(1) << 56}, expected[] = {0, 2, INT64_C(1) << 49};
+  for (int at = 0; at < 3; at++) {
+    vocoder_IntOrProblem frames = vocoder_frame_count(samples[at], 128);
+    CHECK(frames.kind == vocoder_IntOrProblem_ok && frames.ok == expected[at]);
+  }
+}
+
 static void test_bands_are_listed(void) {
   vocoder_BandListOrProblem bands = vocoder_list_bands(&octaves);
   CHECK(bands.kind == vocoder_BandListOrProblem_ok && bands.ok.size == BANDS);
@@ -311,6 +335,8 @@ int main(void) {
   test_a_bad_pre_emphasis_leaves_every_byte_alone();
   test_refusals_keep_their_numbers();
   test_an_empty_recording_needs_no_buffers();
+  test_a_bad_count_of_samples_is_refused();
+  test_frames_are_counted();
   test_bands_are_listed();
   test_a_problem_is_explained();
   puts("The library's C tests passed.");
