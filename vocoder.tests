@@ -239,6 +239,15 @@ test "bad settings, buffers and samples are refused" {
   expect refusal(recording, keep_two) == :bad_sample(7)
 }
 
+test "any numbers give just enough frames, or are refused" (sample_count: Int, frame_size: Int) {
+  if frame_size >= 1 and 0 <= sample_count <= 1 << 56 {
+    room = i128(frame_count(sample_count, frame_size)) * i128(frame_size)
+    expect 0 <= room - i128(sample_count) < i128(frame_size)
+  } else {
+    expect frame_count(sample_count, frame_size) fails _
+  }
+}
+
 // Returns zeros if the samples are a sine of this frequency whose level changes in a straight line.
 fn without_tone(samples: [F32], hz: F64) -> List<F64> {
   twice_cosine = 2.0 * (tau * hz / 8000.0).cos()

@@ -10,6 +10,7 @@ compile() {
 
 compile test_library
 dist/test_library
+python3 -B hosts/c/test_header.py
 
 compile make_stimulus
 compile call_library
