@@ -18,6 +18,7 @@ There are none.
 11. Every noise has an RMS level of 1 over its recording's length, however brief that is.
 12. When the caller exits with 0, each output holds just what it should, for the whole recording. When it
     exits with 1, it has made no mismatched pair.
+13. Counting frames never aborts my program, whatever the numbers.
 
 ## Other rules
 - A frame keeps its full number of channels even in silence. In a silent recording the lowest enabled

@@ -220,7 +220,8 @@ that band with and without it, before the gain. The settings were 16 kHz, 16 Gre
   peak is never infinite or NaN, and that rounding can only spoil a level under 1e-38, are only tested.
 
 It's also proved that:
-- `vocoder_frame_count` gives just enough frames for any count of samples from 0 to 2^56.
+- `vocoder_frame_count` gives just enough frames for any count of samples from 0 to 2^56. It refuses any
+  other count as a bad count of samples, and a frame size below 1 ahead of that. It never aborts.
 - `vocoder_list_bands` gives one band for each that was asked for, with exactly the edges that were given,
   if any were. It refuses every bad layout, and only those, for a true reason.
 - `vocoder_list_places` gives one place for each channel, strictly between 0 Hz and half the sample rate.
@@ -231,7 +232,7 @@ It's also proved that:
 
 **Checked on every call:** a stimulus is refused unless its samples lie in -1 to 1, and it has the
 recording's level to a part in a million. An envelope of NaN would abort the process before any channel
-was chosen by it. It isn't proved that a call never aborts.
+was chosen by it. It isn't proved that any call but `vocoder_frame_count` never aborts.
 
 **These proofs and checks take three calculations on trust,** which are only tested:
 - Finding the recording's offset.

@@ -44,6 +44,8 @@ pub type Problem =
   | bad_shift
   // pre_emphasis is below 0, above 1 or NaN.
   | bad_pre_emphasis
+  // frame_count was given this count of samples, which is below 0 or above 2^56.
+  | bad_sample_count(Int)
 
 Problem is Shown {
   fn text(self) -> Text {
@@ -70,6 +72,7 @@ Problem is Shown {
         "channel {channel}'s place begins below the end of the one before it"
       :bad_shift => "the places' shift must be a finite number of millimeters"
       :bad_pre_emphasis => "the pre-emphasis must be a number from 0 to 1"
+      :bad_sample_count(count) => "the count of samples must be from 0 to 2^56, but is {count}"
     }
   }
 }

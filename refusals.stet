@@ -26,6 +26,9 @@ spec fn input_has(
       and activity_size != recording.size.ceil_div(settings.frame_size) * layout.count()
     :bad_sample(at) => 0 <= at < recording.size and not recording[at].is_finite()
 
+    // A recording's size is always a good count.
+    :bad_sample_count(_) => false
+
     // These only show in the sound that's made.
     :silent_stimulus | :would_clip(_) | :too_quiet => false
   }

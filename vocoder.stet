@@ -169,9 +169,12 @@ export fn vocode(
 }
 
 // Returns how many frames a recording has. The last one may be shorter than the rest.
-export fn frame_count(sample_count: Size, frame_size: Int) -> Int fails Problem {
+export fn frame_count(sample_count: Int, frame_size: Int) -> Int fails Problem {
+  claim never panics
   claim if frame_size < 1 {
     fails :bad_frame_size
+  } else if sample_count < 0 or sample_count > 1 << 56 {
+    fails reason and reason == :bad_sample_count(sample_count)
   } else {
     succeeds and (result - 1) * frame_size < sample_count <= result * frame_size
   }
@@ -299,8 +302,10 @@ fn design_filters(layout: Layout) -> List<Filter> fails Problem {
   filters
 }
 
-fn framing_for(sample_count: Size, frame_size: Int) -> Framing fails Problem {
-  Framing { sample_count, frame_size: FrameSize.of(frame_size) else fail :bad_frame_size }
+fn framing_for(sample_count: Int, frame_size: Int) -> Framing fails Problem {
+  size = FrameSize.of(frame_size) else fail :bad_frame_size
+  count = Size.of(sample_count) else fail :bad_sample_count(sample_count)
+  Framing { sample_count: count, frame_size: size }
 }
 
 fn Settings.rules(self) -> Rules fails Problem {

@@ -44,6 +44,7 @@ test explain {
   :place_out_of_order(3) => "channel 3's place begins below the end of the one before it"
   :bad_shift             => "the places' shift must be a finite number of millimeters"
   :bad_pre_emphasis      => "the pre-emphasis must be a number from 0 to 1"
+  :bad_sample_count(-1)  => "the count of samples must be from 0 to 2^56, but is -1"
 }
 
 const keep_two = Settings { layout: octaves, frame_size: 80, keep: 2, seed: 1 }

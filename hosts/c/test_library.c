@@ -264,7 +264,7 @@ static void test_refusals_keep_their_numbers(void) {
       vocoder_Problem_bad_sample,          vocoder_Problem_silent_stimulus,     vocoder_Problem_would_clip,
       vocoder_Problem_too_quiet,           vocoder_Problem_bad_edges,           vocoder_Problem_contradicted_edges,
       vocoder_Problem_wrong_place_count,   vocoder_Problem_unusable_place,      vocoder_Problem_place_out_of_order,
-      vocoder_Problem_bad_shift,           vocoder_Problem_bad_pre_emphasis,
+      vocoder_Problem_bad_shift,           vocoder_Problem_bad_pre_emphasis,    vocoder_Problem_bad_sample_count,
   };
   for (size_t at = 0; at < sizeof kinds / sizeof *kinds; at++) CHECK(kinds[at] == (int)at);
 }
@@ -282,6 +282,7 @@ static void test_a_bad_count_of_samples_is_refused(void) {
   for (size_t at = 0; at < sizeof bad / sizeof *bad; at++) {
     vocoder_IntOrProblem frames = vocoder_frame_count(bad[at], 128);
     CHECK(frames.kind == vocoder_IntOrProblem_failed);
+    CHECK(frames.failed.kind == vocoder_Problem_bad_sample_count && frames.failed.bad_sample_count == bad[at]);
 
     const char *subject = "the count of samples";
     vocoder_Text text = vocoder_explain(&frames.failed);
