@@ -20,8 +20,9 @@ write `stet release` in place of `stet build`, which proves the claims and runs 
 The recording may be a file or a pipe. It's refused if it's shorter than its header says, or may hold more
 sound than its header counts, as two joined recordings do. Only these may follow its samples, in any order:
 - Zeros.
-- A chunk of any name but `data` or `RIFF`, which covers the size that it declares. So does one named `ID3 `.
-- An ID3 tag. Version 1 covers 128 bytes, and version 2 covers what it declares, with any footer.
+- An ID3 tag. Version 1 begins with `TAG` and covers 128 bytes. Version 2 covers what it declares, with any
+  footer.
+- A chunk, such as `LIST` or `ID3 `, which covers the size that it declares. It may not be `data` or `RIFF`.
 
 Anything else is refused, and so is a chunk or a tag that's cut short.
 
@@ -30,7 +31,7 @@ before the table, so one reader can take two named pipes in turn. The report goe
 No two of those three may share a file or a pipe, by whatever names, and none may go to the recording's
 file. They may share a terminal or the null device.
 
-The caller exits with 1 if it fails, and never leaves a stimulus beside another run's table:
+Bad usage exits with 2, and any other failure with 1. A failure never leaves a stimulus beside another run's table:
 - If it refuses the recording or the settings, an output can't be opened, or a file or a pipe is shared,
   it writes to no output and leaves no new file.
 - If writing fails, as on a full disk, it removes the files that it made and empties the other ordinary
@@ -248,13 +249,16 @@ was chosen by it. It isn't proved that any call but `vocoder_frame_count` never 
 - That even bands give exactly the same samples when they're given back as edges or as places.
 - That adding a constant to a recording changes neither its level nor its envelopes, beyond rounding,
   whatever the pre-emphasis.
-- That a pre-emphasis of 0 gives the activity and the samples that the library gave before it had one.
+- That a pre-emphasis of 0 gives the sample speech the activity and the samples that the library gave before
+  it had one.
 - That the level is within a part in ten million, unless the samples are near the smallest float, and the
   report's level and peak. A recording with sound is refused if no channel can play.
 - That a seed repeats every sample: against fixed hashes for up to 22 bands and ten seconds, on several
   threads, and in another rounding mode. The compiler checks that the library reads no clock, file or
   outside randomness.
 - The C caller. For each option, its files are compared exactly with a direct call of the library. It
-  rounds to 16 bits, and refuses a stimulus so quiet that this would shift its level by over 0.1 dB.
+  rounds to 16 bits, and refuses a stimulus so quiet that this would shift its level by over 0.1 dB. What
+  it accepts after the samples is tested on drawn runs of tags and chunks, and what it leaves behind on each
+  kind of output. A limit on a file's size and a full device stand in for a full disk.
 
 The tests use synthetic sounds, and no recorded speech.
