@@ -1,15 +1,11 @@
 import math { tau }
 import random
+import ./helpers {
+  Condition, Sample, Width, buzz, carrier_heard, ear, keep_all, keep_one, keep_two, octave_edges,
+  octaves, refusal, rms, run, sweep, with_edges,
+}
 import ./plain
 import ./spectrum
-
-const octaves = Layout {
-  sample_rate_hz: 8000.0,
-  low_hz: 200.0,
-  high_hz: 3200.0,
-  band_count: 4,
-  spacing: :logarithmic,
-}
 
 test "a band that can't be filtered is named" {
   expect list_bands(octaves).size == 4
@@ -45,45 +41,6 @@ test explain {
   :bad_shift             => "the places' shift must be a finite number of millimeters"
   :bad_pre_emphasis      => "the pre-emphasis must be a number from 0 to 1"
   :bad_sample_count(-1)  => "the count of samples must be from 0 to 2^56, but is -1"
-}
-
-const keep_two = Settings { layout: octaves, frame_size: 80, keep: 2, seed: 1 }
-const stale_channel = Channel { envelope: 9.0, is_enabled: false, is_kept: true, drive: 9.0 }
-
-data Run { stimulus: List<F32>, activity: List<Channel>, report: Report }
-
-fn run(recording: [F32], settings: Settings) -> Run {
-  channel_count = frame_count(recording.size, settings.frame_size) * settings.layout.count()
-  var stimulus = List.filled(recording.size, F32(9))
-  var activity = List.filled(channel_count, stale_channel)
-  report = vocode(recording, settings, edit stimulus, edit activity)
-  Run { stimulus, activity, report }
-}
-
-// Returns why a call on ten frames of four bands was refused, having checked that it wrote nothing.
-fn refusal(
-  recording: [F32],
-  settings: Settings,
-  samples: Size = 800,
-  channels: Size = 40,
-) -> Problem {
-  var stimulus = List.filled(samples, F32(9)), activity = List.filled(channels, stale_channel)
-  _ = vocode(recording, settings, edit stimulus, edit activity) catch reason {
-    expect stimulus.all(sample => sample == 9.0)
-      and activity.all(channel => channel == stale_channel)
-    return reason
-  }
-
-  panic("it wasn't refused")
-}
-
-// A tone that rises through all four octaves in ten frames.
-fn sweep(amplitude: F64) -> List<F32> {
-  List.filled_by(800, at => F32(amplitude * (45.0 * (F64(at) / 289.0).exp()).sin()))
-}
-
-fn rms(samples: [F32]) -> F64 {
-  (samples.map(sample => F64(sample) * F64(sample)).sum() / F64(samples.size)).sqrt()
 }
 
 // The amplitude of one frequency, through a Hann window.
@@ -279,35 +236,6 @@ test "the noises of the shortest stimulus don't cancel" {
   expect rms(run([0.25, -0.25], settings).stimulus).is_near(0.25, 1e-7)
 }
 
-type BandCount = Int where 1 <= it <= 5
-type Sample = F32 where it.is_finite()
-
-data Condition {
-  band_count: BandCount,
-  spacing: Spacing,
-  frame_size: FrameSize,
-  keep: u8,
-  disabled: List<u8>,
-  smear_db_per_band: u8?,
-  carrier: Carrier,
-  seed: u64,
-  // This is optional so that many conditions still have none.
-  pre_emphasis: Emphasis?,
-}
-
-fn Condition.settings(self) -> Settings {
-  Settings {
-    layout: Layout { ..octaves, band_count: @band_count, spacing: @spacing },
-    frame_size: @frame_size,
-    keep: @keep,
-    disabled: @disabled.map(band => Int(band) % @band_count),
-    smear_db_per_band: @smear_db_per_band.map(slope => F64(slope)),
-    carrier: @carrier,
-    seed: @seed,
-    pre_emphasis: @pre_emphasis else 0.0,
-  }
-}
-
 test "a quiet recording is matched whenever a channel can play" (
   steps: List<i8>,
   condition: Condition,
@@ -421,27 +349,6 @@ test "the most extreme bands that are allowed still make a stimulus" {
   expect (rms(made.stimulus) / plain.level(sweep(0.1)) - 1.0).abs() < 1e-7
 }
 
-// The ear-like bands that a study would use.
-const ear = Layout {
-  sample_rate_hz: 16_000.0,
-  low_hz: 100.0,
-  high_hz: 7000.0,
-  band_count: 22,
-  spacing: :greenwood,
-}
-
-// It has something in every band, and is too quiet to clip. Its pitch rises, so the choice changes.
-fn buzz(size: Size) -> List<F32> {
-  List.filled_by(size, at => F32((at + at * at / 64) % 50 - 25) / 1024.0)
-}
-
-const keep_all = Settings {
-  layout: Layout { ..ear, band_count: 16 },
-  frame_size: 128,
-  keep: 16,
-  seed: 7,
-}
-
 fn one_second_tone(offset: F64) -> List<F32> {
   List.filled_by(16_000, at => F32(offset + 0.05 * (tau * F64(at) / 16.0).sin()))
 }
@@ -517,19 +424,6 @@ test "any condition gives what the plain vocoder gives" (
   }
 }
 
-// With frames of one sample nothing fades, so a band that plays alone gives away its carrier.
-fn carrier_heard(recording: [F32], band: Int, settings: Settings) -> List<F64> {
-  require settings.frame_size == 1
-
-  count = settings.layout.count()
-  others = List.filled_by(count, other => other).filter(other => other != band)
-  made = run(recording, Settings { ..settings, keep: 1, disabled: others, smear_db_per_band: none })
-  List.filled_by(
-    recording.size,
-    at => F64(made.stimulus[at]) / made.report.gain / made.activity[at * count + band].drive,
-  )
-}
-
 test "conditions with one seed share their carriers, whatever is kept, disabled or smeared" {
   base = Settings { layout: ear, frame_size: 1, keep: 1, carrier: each(Carrier.all), seed: 7 }
   carriers = List.filled_by(22, band => carrier_heard(buzz(200), band, base))
@@ -583,9 +477,8 @@ fn expect_fills_its_band_alone(sample_rate_hz: F64, low_hz: F64, high_hz: F64, s
   expect shares.all(share => 0.17 < share < 0.33)
 }
 
-// These are small so that ten seconds are cheap. The next test has real sample rates.
+// A Gap and a Width are small so that ten seconds are cheap. The next test has real sample rates.
 type Gap = Int where 1 <= it <= 200
-type Width = Int where 100 <= it <= 400
 
 test "the noise of any band of 100 Hz or more fills it, and stays in it" (
   below: Gap,
@@ -660,15 +553,9 @@ test study_hash {
   :linear, 12, 1, :tone      => 14337935089211308225
 }
 
-fn with_edges(edges_hz: [F64], spacing: Spacing = :logarithmic) -> Layout {
-  Layout { sample_rate_hz: 16_000.0, spacing, edges_hz }
-}
-
 fn one_second_sine(hz: F64) -> List<F32> {
   List.filled_by(16_000, at => F32(0.1 * (tau * hz * F64(at) / 16_000.0).sin()))
 }
-
-const octave_edges = [250.0, 500.0, 1000.0, 2000.0, 4000.0]
 
 const implant_edges = [
   188.0, 313.0, 438.0, 563.0, 688.0, 813.0, 938.0, 1063.0, 1188.0, 1313.0, 1563.0, 1813.0, 2063.0,
@@ -898,7 +785,6 @@ test "places that touch still do after any shift that's accepted" (
   for at in 1..listed.size { expect listed[at - 1].high_hz == listed[at].low_hz }
 }
 
-const keep_one = Settings { layout: with_edges(octave_edges), frame_size: 128, keep: 1, seed: 7 }
 const lifted = Settings { ..keep_one, pre_emphasis: 0.95 }
 
 // A strong sine in the lowest octave, and a weak one in the highest.
@@ -907,12 +793,6 @@ fn pair() -> List<F32> {
     angle = tau * F64(at) / 16_000.0
     F32(0.1 * (375.0 * angle).sin() + 0.025 * (3000.0 * angle).sin())
   })
-}
-
-fn Run.frame(self, index: Int) -> List<Channel> { copy @activity[4 * index..4 * index + 4] }
-
-fn Run.always_keeps(self, band: Int) -> Bool {
-  @activity.chunks(4).all(frame => frame[band].is_kept and frame.count(c => c.is_kept) == 1)
 }
 
 fn expect_levels(levels: [F64], expected: [F64]) {
