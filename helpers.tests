@@ -81,7 +81,20 @@ pub fn Condition.settings(self) -> Settings {
   }
 }
 
+// Whether any channel is both enabled and allowed to be kept.
+pub fn can_play(settings: Settings) -> Bool {
+  settings.keep > 0 and Set.of(settings.disabled).size < settings.layout.count()
+}
+
 // ---- Recordings ----
+
+// A sum of steady sines, each given as its frequency in hertz and its amplitude.
+pub fn sines(parts: [(F64, F64)], sample_rate_hz: F64, size: Size, offset: F64 = 0.0) -> List<F32> {
+  List.filled_by(size, at => {
+    seconds = F64(at) / sample_rate_hz
+    F32(offset + parts.map(((hz, amplitude)) => amplitude * (tau * hz * seconds).sin()).sum())
+  })
+}
 
 // A tone that rises through all four octaves in ten frames.
 pub fn sweep(amplitude: F64) -> List<F32> {
@@ -97,23 +110,35 @@ pub fn buzz(size: Size) -> List<F32> {
 
 const stale_channel = Channel { envelope: 9.0, is_enabled: false, is_kept: true, drive: 9.0 }
 
-pub data Run { stimulus: List<F32>, activity: List<Channel>, report: Report }
+// What a call gave, with what's needed to read it.
+pub data Run {
+  stimulus: List<F32>,
+  activity: List<Channel>,
+  report: Report,
+  band_count: Int,
+  sample_rate_hz: F64,
+}
 
 pub fn run(recording: [F32], settings: Settings) -> Run {
-  channel_count = frame_count(recording.size, settings.frame_size) * settings.layout.count()
+  band_count = settings.layout.count()
+  channel_count = frame_count(recording.size, settings.frame_size) * band_count
   var stimulus = List.filled(recording.size, F32(9))
   var activity = List.filled(channel_count, stale_channel)
   report = vocode(recording, settings, edit stimulus, edit activity)
-  Run { stimulus, activity, report }
+  Run { stimulus, activity, report, band_count, sample_rate_hz: settings.layout.sample_rate_hz }
 }
 
-pub fn Run.frame(self, index: Int) -> List<Channel> { copy @activity[4 * index..4 * index + 4] }
+pub fn Run.frames(self) -> List<List<Channel>> {
+  @activity.chunks(@band_count).map(frame => copy frame)
+}
 
+// Whether every frame keeps this band, and no other.
 pub fn Run.always_keeps(self, band: Int) -> Bool {
-  @activity.chunks(4).all(frame => frame[band].is_kept and frame.count(c => c.is_kept) == 1)
+  @frames().all(frame => frame[band].is_kept and frame.count(c => c.is_kept) == 1)
 }
 
-// Returns why a call on ten frames of four bands was refused, having checked that it wrote nothing.
+// Returns why a call was refused, having checked that it wrote nothing. By default the buffers fit
+// a sweep with keep_two, which is ten frames of four bands.
 pub fn refusal(
   recording: [F32],
   settings: Settings,

@@ -1,8 +1,8 @@
 import math { tau }
 import random
 import ./helpers {
-  Condition, Sample, Width, buzz, carrier_heard, ear, keep_all, keep_one, keep_two, octave_edges,
-  octaves, refusal, rms, run, sweep, with_edges,
+  Condition, Run, Sample, Width, buzz, can_play, carrier_heard, ear, keep_all, keep_one, keep_two,
+  octave_edges, octaves, refusal, rms, run, sines, sweep, with_edges,
 }
 import ./plain
 import ./spectrum
@@ -43,64 +43,59 @@ test explain {
   :bad_sample_count(-1)  => "the count of samples must be from 0 to 2^56, but is -1"
 }
 
-// The amplitude of one frequency, through a Hann window.
-fn amplitude_at(samples: [F32], hz: F64) -> F64 {
+// The amplitude of one frequency in a stimulus, through a Hann window.
+fn amplitude_at(made: Run, hz: F64) -> F64 {
+  size = F64(made.stimulus.size)
   var re = 0.0, im = 0.0
-  for at, sample in samples {
-    windowed = F64(sample) * (1.0 - (tau * F64(at) / F64(samples.size)).cos())
-    re += windowed * (tau * hz * F64(at) / 8000.0).cos()
-    im += windowed * (tau * hz * F64(at) / 8000.0).sin()
+  for at, sample in made.stimulus {
+    windowed = F64(sample) * (1.0 - (tau * F64(at) / size).cos())
+    re += windowed * (tau * hz * F64(at) / made.sample_rate_hz).cos()
+    im += windowed * (tau * hz * F64(at) / made.sample_rate_hz).sin()
   }
 
-  2.0 * re.hypot(im) / F64(samples.size)
+  2.0 * re.hypot(im) / size
 }
 
 const centers = [282.84, 565.69, 1131.37, 2262.74]
 
 // A steady tone in each octave, off its center, with the amplitudes 0.04, 0.08, 0.02 and 0.06.
 fn chord() -> List<F32> {
-  tones = [(270.0, 0.04), (600.0, 0.08), (1200.0, 0.02), (2100.0, 0.06)]
-  List.filled_by(
-    1600,
-    at => F32(
-      tones.map(((hz, amplitude)) => amplitude * (tau * hz * F64(at) / 8000.0).sin()).sum()
-    ),
-  )
+  sines([(270.0, 0.04), (600.0, 0.08), (1200.0, 0.02), (2100.0, 0.06)], 8000.0, 1600)
 }
 
 test "tones come out at the centers of the kept bands only, in their original proportions" {
   (disabled, kept) = each((List<Int>(), [0.0, 0.08, 0.0, 0.06]), ([1], [0.04, 0.0, 0.0, 0.06]))
   made = run(chord(), Settings { ..keep_two, carrier: :tone, disabled })
   for band, hz in centers {
-    expect (amplitude_at(made.stimulus, hz) - kept[band] * made.report.gain).abs() < 1e-4
+    expect (amplitude_at(made, hz) - kept[band] * made.report.gain).abs() < 1e-4
   }
 }
 
 test "smearing reaches dropped bands and passes over a disabled one, without changing the choice" {
-  plain = Settings { ..keep_two, keep: 1, disabled: [2], carrier: :tone }
-  made = run(chord(), Settings { ..plain, smear_db_per_band: 20.0 })
+  unsmeared = Settings { ..keep_two, keep: 1, disabled: [2], carrier: :tone }
+  made = run(chord(), Settings { ..unsmeared, smear_db_per_band: 20.0 })
   for band, amplitude in [0.008, 0.08, 0.0, 0.0008] {
-    expect (amplitude_at(made.stimulus, centers[band]) - amplitude * made.report.gain).abs() < 1e-4
+    expect (amplitude_at(made, centers[band]) - amplitude * made.report.gain).abs() < 1e-4
   }
 
-  expect made.activity.map(c => c.is_kept) == run(chord(), plain).activity.map(c => c.is_kept)
+  expect made.activity.map(c => c.is_kept) == run(chord(), unsmeared).activity.map(c => c.is_kept)
 }
 
-// The power between two frequencies, from every 5 Hz bin of 1,600 samples.
-fn power_between(samples: [F32], low_hz: Int, high_hz: Int) -> F64 {
+// The power between two frequencies, from every fifth hertz, which is each bin of the chord.
+fn power_between(made: Run, low_hz: Int, high_hz: Int) -> F64 {
   var power = 0.0
-  for hz in low_hz..high_hz by 5 { power += amplitude_at(samples, F64(hz)).powi(2) }
+  for hz in low_hz..high_hz by 5 { power += amplitude_at(made, F64(hz)).powi(2) }
   power
 }
 
 test "noise fills the kept band, and stays there" {
-  stimulus = run(chord(), Settings { ..keep_two, keep: 1 }).stimulus
-  total = power_between(stimulus, 0, 4000)
+  made = run(chord(), Settings { ..keep_two, keep: 1 })
+  total = power_between(made, 0, 4000)
   for low_hz in 400..800 by 100 {
-    expect power_between(stimulus, low_hz, low_hz + 100) > 0.1 * total
+    expect power_between(made, low_hz, low_hz + 100) > 0.1 * total
   }
 
-  expect power_between(stimulus, 300, 1000) > 0.999 * total
+  expect power_between(made, 300, 1000) > 0.999 * total
 }
 
 test "a pause stays a pause" {
@@ -207,8 +202,8 @@ test "any numbers give just enough frames, or are refused" (sample_count: Int, f
 }
 
 // Returns zeros if the samples are a sine of this frequency whose level changes in a straight line.
-fn without_tone(samples: [F32], hz: F64) -> List<F64> {
-  twice_cosine = 2.0 * (tau * hz / 8000.0).cos()
+fn without_tone(samples: [F32], hz: F64, sample_rate_hz: F64) -> List<F64> {
+  twice_cosine = 2.0 * (tau * hz / sample_rate_hz).cos()
   var rest = samples.map(sample => F64(sample))
   for _ in 0..2 {
     rest =
@@ -220,13 +215,12 @@ fn without_tone(samples: [F32], hz: F64) -> List<F64> {
 
 test "nothing of a dropped channel is heard in its frame, even as the choice changes" {
   made = run(sweep(0.1), Settings { ..keep_two, keep: 1, carrier: :tone })
-  kept =
-    made.activity.chunks(4).map(frame => frame.find_where(c => c.is_kept) else panic("keep is 1"))
+  kept = made.frames().map(frame => frame.find_where(c => c.is_kept) else panic("keep is 1"))
   expect Set.of(kept).size == 4
 
   for half, samples in made.stimulus.chunks(40).list() {
     center_hz = list_bands(octaves)[kept[half / 2]].center_hz
-    expect without_tone(samples, center_hz).all(rest => rest.abs() < 1e-6)
+    expect without_tone(samples, center_hz, made.sample_rate_hz).all(rest => rest.abs() < 1e-6)
   }
 }
 
@@ -243,8 +237,7 @@ test "a quiet recording is matched whenever a channel can play" (
   // Its RMS level is so low that no waveform of this length could clip.
   recording = steps.map(step => F32(step) / 256.0 / F32(steps.size))
   settings = condition.settings()
-  can_play = settings.keep > 0 and Set.of(settings.disabled).size < condition.band_count
-  if can_play or steps.all(step => step == steps[0]) {
+  if can_play(settings) or steps.all(step => step == steps[0]) {
     stimulus = run(recording, settings).stimulus
     if not steps.is_empty() {
       expect (rms(stimulus) - plain.level(recording)).abs() <= 1e-7 * plain.level(recording)
@@ -311,8 +304,7 @@ test "any finite recording is matched, or refused for a true reason" (
   made = run(recording.map(sample => F32(sample)), settings) catch reason {
     match reason {
       :would_clip(peak) => expect peak > 1.0 and peak.is_finite()
-      :silent_stimulus =>
-        expect settings.keep == 0 or Set.of(settings.disabled).size == condition.band_count
+      :silent_stimulus => expect not can_play(settings)
       :too_quiet => expect plain.level(recording.map(sample => F32(sample))) < 1e-38
       else => panic("it was refused because {reason}")
     }
@@ -349,15 +341,11 @@ test "the most extreme bands that are allowed still make a stimulus" {
   expect (rms(made.stimulus) / plain.level(sweep(0.1)) - 1.0).abs() < 1e-7
 }
 
-fn one_second_tone(offset: F64) -> List<F32> {
-  List.filled_by(16_000, at => F32(offset + 0.05 * (tau * F64(at) / 16.0).sin()))
-}
-
 test "an offset under a tone shows in neither the level nor the envelopes" {
-  made = run(one_second_tone(0.1), keep_all)
+  made = run(sines([(1000.0, 0.05)], 16_000.0, 16_000, offset: 0.1), keep_all)
   expect (made.report.level - 0.035355).abs() < 1e-6
     and (rms(made.stimulus) - 0.035355).abs() < 1e-6
-  for at, channel in run(one_second_tone(0.0), keep_all).activity {
+  for at, channel in run(sines([(1000.0, 0.05)], 16_000.0, 16_000), keep_all).activity {
     expect (made.activity[at].envelope - channel.envelope).abs() < 1e-6
   }
 }
@@ -417,7 +405,7 @@ test "any condition gives what the plain vocoder gives" (
     layout: Layout { ..ear, band_count, spacing: condition.spacing },
   }
 
-  if size > 0 and (settings.keep == 0 or Set.of(settings.disabled).size == band_count) {
+  if size > 0 and not can_play(settings) {
     expect run(buzz(Int(size) + 1), settings) fails :silent_stimulus
   } else {
     expect_plain_answer(buzz(Int(size) + 1), settings)
@@ -431,7 +419,7 @@ test "conditions with one seed share their carriers, whatever is kept, disabled 
   for keep in [1, 2, 3, 8, 22] {
     for (disabled, slope) in losses {
       made = run(buzz(200), Settings { ..base, keep, disabled, smear_db_per_band: slope })
-      for at, frame in made.activity.chunks(22).list() {
+      for at, frame in made.frames() {
         var expected = 0.0
         for band, channel in frame { expected += channel.drive * carriers[band][at] }
         expect (F64(made.stimulus[at]) - expected * made.report.gain).abs() < 1e-7
@@ -553,10 +541,6 @@ test study_hash {
   :linear, 12, 1, :tone      => 14337935089211308225
 }
 
-fn one_second_sine(hz: F64) -> List<F32> {
-  List.filled_by(16_000, at => F32(0.1 * (tau * hz * F64(at) / 16_000.0).sin()))
-}
-
 const implant_edges = [
   188.0, 313.0, 438.0, 563.0, 688.0, 813.0, 938.0, 1063.0, 1188.0, 1313.0, 1563.0, 1813.0, 2063.0,
   2313.0, 2688.0, 3063.0, 3563.0, 4063.0, 4688.0, 5313.0, 6063.0, 6938.0, 7938.0,
@@ -569,9 +553,10 @@ test "an implant's table gives its bands, and a sine is kept in the one that hol
   expect listed.size == 22 and listed[9].low_hz == 1313.0 and listed[9].high_hz == 1563.0
   expect (listed[9].center_hz - center_hz).abs() < 0.05
 
-  made = run(one_second_sine(1438.0), Settings { layout, frame_size: 128, keep: 1, seed: 7 })
-  expect made.activity.chunks(22).all(frame => frame[9].is_kept)
-  expect (made.activity[60 * 22 + 9].envelope - 0.0707).abs() < 0.00005
+  sine = sines([(1438.0, 0.1)], 16_000.0, 16_000)
+  made = run(sine, Settings { layout, frame_size: 128, keep: 1, seed: 7 })
+  expect made.always_keeps(9)
+  expect (made.frames()[60][9].envelope - 0.0707).abs() < 0.00005
 }
 
 test "bad edges are refused, and nothing is written" {
@@ -700,7 +685,7 @@ test "any placement gives what the plain vocoder gives, and leaves the activity 
   count = if has_places { condition.band_count } else { 0 }
   placement = placement_of(electrodes[..count], F64(shift_steps) / 160.0)
   settings = Settings { ..unplaced, placement }
-  if settings.keep == 0 or Set.of(settings.disabled).size == condition.band_count {
+  if not can_play(settings) {
     expect run(buzz(200), settings) fails :silent_stimulus
   } else {
     expect_plain_answer(buzz(200), settings)
@@ -722,7 +707,7 @@ test "a shift moves each edge and center along the cochlea" {
 }
 
 test "a sine is kept by its band, and its tone plays at the shifted center" {
-  made = run(one_second_sine(700.0), Settings {
+  made = run(sines([(700.0, 0.1)], 16_000.0, 16_000), Settings {
     layout: with_edges(octave_edges),
     frame_size: 128,
     keep: 1,
@@ -731,7 +716,7 @@ test "a sine is kept by its band, and its tone plays at the shifted center" {
     placement: Placement { shift_mm: 3.0 },
   })
 
-  expect made.activity.chunks(4).all(frame => frame[1].is_kept)
+  expect made.always_keeps(1)
   expect (rms(made.stimulus) - 0.070711).abs() < 5e-7
 
   near = [1135.0 / 16_000.0, 1155.0 / 16_000.0]
@@ -788,12 +773,7 @@ test "places that touch still do after any shift that's accepted" (
 const lifted = Settings { ..keep_one, pre_emphasis: 0.95 }
 
 // A strong sine in the lowest octave, and a weak one in the highest.
-fn pair() -> List<F32> {
-  List.filled_by(16_000, at => {
-    angle = tau * F64(at) / 16_000.0
-    F32(0.1 * (375.0 * angle).sin() + 0.025 * (3000.0 * angle).sin())
-  })
-}
+fn pair() -> List<F32> { sines([(375.0, 0.1), (3000.0, 0.025)], 16_000.0, 16_000) }
 
 fn expect_levels(levels: [F64], expected: [F64]) {
   expect levels.size == expected.size
@@ -808,20 +788,20 @@ test "a sine's envelope is what the pre-emphasis leaves of it, by one formula at
     (16_000, 1.0, 0.041052),
     (48_000, 0.95, 0.013966),
   )
-  sine = List.filled_by(rate, at => F32(0.1 * (tau * 1500.0 * F64(at) / F64(rate)).sin()))
+  sine = sines([(1500.0, 0.1)], F64(rate), rate)
   layout = Layout { ..keep_one.layout, sample_rate_hz: F64(rate) }
   made = run(sine, Settings { ..keep_one, layout, pre_emphasis })
-  expect_levels([made.frame(60)[2].envelope], [expected])
+  expect_levels([made.frames()[60][2].envelope], [expected])
 }
 
 test "pre-emphasis gives the channel to a weak high sine" {
   flat = run(pair(), keep_one)
   expect flat.always_keeps(0)
-  expect_levels(flat.frame(60).map(c => c.envelope), [0.070711, 0.000950, 0.000025, 0.017678])
+  expect_levels(flat.frames()[60].map(c => c.envelope), [0.070711, 0.000950, 0.000025, 0.017678])
 
   made = run(pair(), lifted)
   expect made.always_keeps(3)
-  expect_levels(made.frame(60).map(c => c.envelope), [0.010739, 0.000144, 0.000027, 0.019165])
+  expect_levels(made.frames()[60].map(c => c.envelope), [0.010739, 0.000144, 0.000027, 0.019165])
 }
 
 test "the channel that pre-emphasis chose is heard, at the level of the recording as it was given" {
@@ -833,11 +813,11 @@ test "the channel that pre-emphasis chose is heard, at the level of the recordin
 
 test "smearing and disabling go by the pre-emphasized envelopes" {
   smeared = run(pair(), Settings { ..lifted, smear_db_per_band: 12.0 })
-  expect_levels(smeared.frame(60).map(c => c.drive), [0.000304, 0.001209, 0.004814, 0.019165])
+  expect_levels(smeared.frames()[60].map(c => c.drive), [0.000304, 0.001209, 0.004814, 0.019165])
 
   holed = run(pair(), Settings { ..lifted, disabled: [3] })
   expect holed.always_keeps(0)
-  expect_levels(holed.frame(60).map(c => c.drive), [0.010739, 0.0, 0.0, 0.0])
+  expect_levels(holed.frames()[60].map(c => c.drive), [0.010739, 0.0, 0.0, 0.0])
 }
 
 test "the sample before the first counts as 0, once any offset is taken out" {
@@ -867,7 +847,7 @@ test "with any pre-emphasis, no channel is kept over a stronger one or beyond th
     pre_emphasis: F64(hundredths % 101) / 100.0,
   }
 
-  for frame in run(buzz(200), settings).activity.chunks(8) {
+  for frame in run(buzz(200), settings).frames() {
     kept = frame.filter(channel => channel.is_kept)
     expect kept.size == settings.keep and not frame[2].is_kept
     for dropped in frame.filter(channel => channel.is_enabled and not channel.is_kept) {
