@@ -1,10 +1,12 @@
 // The settings, recordings and checks that the tests of several modules share.
 
 import math { tau }
+import ./plain
 import ./stages/emphasis { Emphasis }
 import ./stages/envelope { FrameSize }
 import ./vocoder {
-  Carrier, Channel, Layout, Problem, Report, Settings, Spacing, frame_count, vocode,
+  Carrier, Channel, Layout, Place, Placement, Problem, Report, Settings, Spacing, frame_count,
+  vocode,
 }
 
 // ---- Layouts and settings ----
@@ -30,6 +32,10 @@ pub const octave_edges = [250.0, 500.0, 1000.0, 2000.0, 4000.0]
 
 pub fn with_edges(edges_hz: [F64], spacing: Spacing = :logarithmic) -> Layout {
   Layout { sample_rate_hz: 16_000.0, spacing, edges_hz }
+}
+
+pub fn placed_at(ranges: [(F64, F64)], shift_mm: F64 = 0.0) -> Placement {
+  Placement { places: ranges.map(((low_hz, high_hz)) => Place { low_hz, high_hz }), shift_mm }
 }
 
 pub const keep_one = Settings {
@@ -166,6 +172,19 @@ pub fn carrier_heard(recording: [F32], band: Int, settings: Settings) -> List<F6
     recording.size,
     at => F64(made.stimulus[at]) / made.report.gain / made.activity[at * count + band].drive,
   )
+}
+
+// Checks a call's envelopes and samples against the slow vocoder in plain.tests.
+pub fn expect_plain_answer(recording: [F32], settings: Settings) {
+  made = run(recording, settings)
+  for at, expected in plain.envelopes(recording, settings) {
+    expect (made.activity[at].envelope - expected).abs() <= 1e-12 * expected
+  }
+
+  for at, expected in plain.mix(made.activity, recording.size, settings) {
+    error = F64(made.stimulus[at]) - expected * made.report.gain
+    expect error.abs() <= 1e-7 * made.report.peak
+  }
 }
 
 pub fn rms(samples: [F32]) -> F64 {
