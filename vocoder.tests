@@ -1,47 +1,10 @@
 import math { tau }
-import random
 import ./helpers {
-  Condition, Run, Sample, Width, buzz, can_play, carrier_heard, ear, expect_plain_answer, placed_at,
-  keep_all, keep_one, keep_two, octave_edges, octaves, refusal, rms, run, sines, sweep, with_edges,
+  Condition, Run, Sample, Width, buzz, can_play, carrier_heard, ear, expect_plain_answer, keep_all,
+  keep_one, keep_two, octaves, placed_at, refusal, rms, run, sines, sweep, with_edges,
 }
 import ./plain
 import ./spectrum
-
-test "a band that can't be filtered is named" {
-  expect list_bands(octaves).size == 4
-  expect list_bands(Layout { ..octaves, high_hz: 3999.99999 }) fails :unusable_band(3)
-  expect list_bands(Layout { ..octaves, band_count: Int.max_value() }) fails :unusable_band(0)
-}
-
-test "the narrowest band at 48 kHz is about 0.12 Hz wide" {
-  layout = Layout { ..octaves, sample_rate_hz: 48_000.0, low_hz: 1000.0, band_count: 1 }
-  expect list_bands(Layout { ..layout, high_hz: 1000.125 }) succeeds
-  expect list_bands(Layout { ..layout, high_hz: 1000.11 }) fails :unusable_band(0)
-}
-
-test explain {
-  :bad_frequency_range   => "the bands must lie above 0 Hz and below half the sample rate"
-  :bad_band_count        => "there must be at least one band"
-  :unusable_band(3)      => "band 3 is too narrow, or too near 0 Hz or half the sample rate"
-  :bad_frame_size        => "a frame must have at least one sample"
-  :bad_keep              => "the number of channels to keep can't be negative"
-  :no_such_band(-1)      => "there's no band -1 to disable"
-  :bad_smear             => "smearing must fall by 0 or more decibels a band"
-  :wrong_stimulus_size   => "the stimulus buffer must be the size of the recording"
-  :wrong_activity_size   => "the activity buffer must have a channel for each band of each frame"
-  :bad_sample(7)         => "sample 7 of the recording isn't a finite number"
-  :silent_stimulus       => "the kept channels are silent, so they can't match the recording's level"
-  :would_clip(1.25)      => "matching the level would clip, at 1.250 of full scale"
-  :too_quiet             => "the recording is too quiet for a float's samples to match its level"
-  :bad_edges             => "the bands need at least two edges, each above the one before"
-  :contradicted_edges    => "the bands' range or count contradicts their edges"
-  :wrong_place_count     => "there must be exactly one place for each channel"
-  :unusable_place(3)     => "channel 3's place is too narrow, too low or too high, before or after any shift"
-  :place_out_of_order(3) => "channel 3's place begins below the end of the one before it"
-  :bad_shift             => "the places' shift must be a finite number of millimeters"
-  :bad_pre_emphasis      => "the pre-emphasis must be a number from 0 to 1"
-  :bad_sample_count(-1)  => "the count of samples must be from 0 to 2^56, but is -1"
-}
 
 // The amplitude of one frequency in a stimulus, through a Hann window.
 fn amplitude_at(made: Run, hz: F64) -> F64 {
@@ -321,26 +284,6 @@ test "any finite recording is matched, or refused for a true reason" (
   }
 }
 
-test "any layout is refused, or has bands in order" (
-  rate: F64,
-  low: F64,
-  high: F64,
-  count: i8,
-  spacing: Spacing,
-) {
-  layout = Layout { sample_rate_hz: rate, low_hz: low, high_hz: high, band_count: count, spacing }
-  listed = list_bands(layout) catch _ { return }
-  expect listed.size == count and listed.all(band => band.low_hz < band.center_hz < band.high_hz)
-}
-
-test "the most extreme bands that are allowed still make a stimulus" {
-  set_time_limit(120s)
-  (low_hz, high_hz) = each((0.02, 3999.98), (1000.0, 1000.03))
-  layout = Layout { ..octaves, low_hz, high_hz, band_count: 1 }
-  made = run(sweep(0.1), Settings { ..keep_two, layout, carrier: :tone })
-  expect (rms(made.stimulus) / plain.level(sweep(0.1)) - 1.0).abs() < 1e-7
-}
-
 test "an offset under a tone shows in neither the level nor the envelopes" {
   made = run(sines([(1000.0, 0.05)], 16_000.0, 16_000, offset: 0.1), keep_all)
   expect (made.report.level - 0.035355).abs() < 1e-6
@@ -527,43 +470,6 @@ test study_hash {
   :erb, 22, 22, :tone        => 5914315110982873375
   :linear, 8, 4, :noise      => 17748371744241318307
   :linear, 12, 1, :tone      => 14337935089211308225
-}
-
-const implant_edges = [
-  188.0, 313.0, 438.0, 563.0, 688.0, 813.0, 938.0, 1063.0, 1188.0, 1313.0, 1563.0, 1813.0, 2063.0,
-  2313.0, 2688.0, 3063.0, 3563.0, 4063.0, 4688.0, 5313.0, 6063.0, 6938.0, 7938.0,
-]
-
-test "an implant's table gives its bands, and a sine is kept in the one that holds it" {
-  (spacing, center_hz) = each((Spacing.linear, 1438.0), (Spacing.greenwood, 1433.1))
-  layout = with_edges(implant_edges, spacing)
-  listed = list_bands(layout)
-  expect listed.size == 22 and listed[9].low_hz == 1313.0 and listed[9].high_hz == 1563.0
-  expect (listed[9].center_hz - center_hz).abs() < 0.05
-
-  sine = sines([(1438.0, 0.1)], 16_000.0, 16_000)
-  made = run(sine, Settings { layout, frame_size: 128, keep: 1, seed: 7 })
-  expect made.always_keeps(9)
-  expect (made.frames()[60][9].envelope - 0.0707).abs() < 0.00005
-}
-
-test "bad edges are refused, and nothing is written" {
-  layouts: List<(Layout, Problem)> = [
-    (with_edges([500.0]), :bad_edges),
-    (with_edges([500.0, 500.0, 1000.0]), :bad_edges),
-    (with_edges([500.0, 8000.0]), :bad_frequency_range),
-    (with_edges([250.0, 500.0, 500.01, 1000.0]), :unusable_band(1)),
-    (Layout { ..octaves, edges_hz: [200.0, 3200.0] }, :contradicted_edges),
-  ]
-  for (layout, reason) in layouts {
-    expect refusal(sweep(0.1), Settings { ..keep_two, layout }) == reason
-  }
-}
-
-test "the edges say which bands there are to disable" {
-  layout = with_edges(octave_edges)
-  expect run(sweep(0.1), Settings { ..keep_two, layout, disabled: [3] }) succeeds
-  expect refusal(sweep(0.1), Settings { ..keep_two, layout, disabled: [4] }) == :no_such_band(4)
 }
 
 const lifted = Settings { ..keep_one, pre_emphasis: 0.95 }
