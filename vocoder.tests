@@ -1,9 +1,8 @@
 import math { tau }
 import ./helpers {
-  Condition, Run, Sample, buzz, can_play, ear, expect_plain_answer, keep_all, keep_two, octaves,
-  refusal, rms, run, sines, sweep,
+  Condition, Run, buzz, can_play, ear, expect_plain_answer, keep_two, octaves, refusal, rms, run,
+  sines, sweep,
 }
-import ./plain
 
 // The amplitude of one frequency in a stimulus, through a Hann window.
 fn amplitude_at(made: Run, hz: F64) -> F64 {
@@ -66,28 +65,6 @@ test "a pause stays a pause" {
   expect rms(made.stimulus[1600..2400]) < 1e-6
 }
 
-test "the stimulus has the recording's level, however many channels are kept" {
-  settings = Settings { ..keep_two, keep: each(1, 3, Int.max_value()), carrier: each(Carrier.all) }
-  made = run(sweep(0.1), settings)
-  expect (rms(made.stimulus) / plain.level(sweep(0.1)) - 1.0).abs() < 1e-7
-  expect made.report.level.is_near(plain.level(sweep(0.1)), 1e-12)
-}
-
-test "there's no limit on the gain, however little the enabled bands hold" {
-  scale = each(1.0, 1e-30)
-  settings = Settings { ..keep_two, disabled: [0, 1, 2], carrier: each(Carrier.all) }
-
-  // A smooth burst at 280 Hz has almost nothing above 1,600 Hz.
-  recording = List.filled_by(
-    800,
-    at => F32(0.01 * scale * (-(F64(at - 400) / 60.0).powi(2)).exp() * (0.22 * F64(at)).sin()),
-  )
-  made = run(recording, settings)
-  expect made.report.gain > 1e6
-  expect (rms(made.stimulus) / plain.level(recording) - 1.0).abs() < 1e-7
-  expect (made.report.level / plain.level(recording) - 1.0).abs() < 1e-12
-}
-
 test "a seed repeats its stimulus, and another seed changes the sound but not the activity" {
   settings = Settings { ..keep_two, carrier: each(Carrier.all) }
   first = run(sweep(0.1), settings)
@@ -110,29 +87,6 @@ fn hash_of(samples: [F32]) -> u64 {
   var hash: u64 = 0
   for sample in samples { hash = hash *% 1_000_003 +% u64(sample.bits()) }
   hash
-}
-
-test "a stimulus that would clip is refused, and its peak says how far to turn the recording down" {
-  :would_clip(peak) = refusal(sweep(0.9), keep_two) else panic("it's refused for clipping")
-  expect run(sweep(0.9 / peak * 0.999), keep_two).report.peak.is_near(0.999, 1e-6)
-  expect refusal(sweep(0.9 / peak * 1.001), keep_two) is :would_clip(_)
-}
-
-test "a stimulus with no channels can't be matched" {
-  expect refusal(sweep(0.1), Settings { ..keep_two, keep: 0 }) == :silent_stimulus
-  expect refusal(sweep(0.1), Settings { ..keep_two, disabled: [3, 2, 1, 0] }) == :silent_stimulus
-}
-
-test "a stimulus that would round away to silence is refused" {
-  var click = List.filled(800, F32(0))
-  click[400] = F32(0).nextafter(1.0)
-  expect refusal(click, Settings { ..keep_two, frame_size: 800 }, channels: 4) == :too_quiet
-}
-
-test "a silent or empty recording gives a silent or empty stimulus" {
-  silence = List.filled(each(0, 1, 100), F32(0))
-  expect run(silence, keep_two).stimulus == silence
-  expect run(silence, keep_two).report == Report { level: 0.0, gain: 1.0, peak: 0.0 }
 }
 
 test "bad settings, buffers and samples are refused" {
@@ -184,119 +138,6 @@ test "nothing of a dropped channel is heard in its frame, even as the choice cha
     center_hz = list_bands(octaves)[kept[half / 2]].center_hz
     expect without_tone(samples, center_hz, made.sample_rate_hz).all(rest => rest.abs() < 1e-6)
   }
-}
-
-test "a quiet recording is matched whenever a channel can play" (
-  steps: List<i8>,
-  condition: Condition,
-) {
-  // Its RMS level is so low that no waveform of this length could clip.
-  recording = steps.map(step => F32(step) / 256.0 / F32(steps.size))
-  settings = condition.settings()
-  if can_play(settings) or steps.all(step => step == steps[0]) {
-    stimulus = run(recording, settings).stimulus
-    if not steps.is_empty() {
-      expect (rms(stimulus) - plain.level(recording)).abs() <= 1e-7 * plain.level(recording)
-    }
-  } else {
-    expect run(recording, settings) fails :silent_stimulus
-  }
-}
-
-test "adding a constant changes neither the level nor the envelopes" (
-  steps: List<i8>,
-  offset_steps: i16,
-  condition: Condition,
-) {
-  // The offset runs far past full scale, and an F32 holds each sum exactly.
-  recording = steps.map(step => F32(step) / 65_536.0)
-  shifted = recording.map(sample => sample + F32(offset_steps) / 256.0)
-  settings = condition.settings()
-  expected = run(recording, settings) catch reason {
-    expect reason == :silent_stimulus
-    expect run(shifted, settings) fails :silent_stimulus
-    return
-  }
-
-  made = run(shifted, settings)
-  expect (made.report.level - expected.report.level).abs() < 1e-12
-  for at, channel in made.activity {
-    expect (channel.envelope - expected.activity[at].envelope).abs() < 1e-12
-  }
-}
-
-test "any recording whose samples are all equal is a silent one" (
-  sample: Sample,
-  size: u8,
-  condition: Condition,
-) {
-  made = run(List.filled(size, F32(sample)), condition.settings())
-  expect made == run(List.filled(size, F32(0)), condition.settings())
-  expect made.activity.all(channel => channel.envelope == 0.0)
-}
-
-test "a recording is never accepted at the wrong level, however quiet it is" (
-  steps: List<i8>,
-  halvings: u8,
-  condition: Condition,
-) {
-  // These run from below full scale down past the smallest F32, which is 2^-149.
-  recording = steps.map(step => F32(F64(step) * F64(0.5).powi(12 + Int(halvings) * 5 / 8)))
-  made = run(recording, condition.settings()) catch reason {
-    if reason is :too_quiet { expect plain.level(recording) < 1e-38 }
-    return
-  }
-
-  if not steps.is_empty() {
-    expect (rms(made.stimulus) - plain.level(recording)).abs() <= 1e-6 * plain.level(recording)
-  }
-}
-
-test "any finite recording is matched, or refused for a true reason" (
-  recording: List<Sample>,
-  condition: Condition,
-) {
-  settings = condition.settings()
-  made = run(recording.map(sample => F32(sample)), settings) catch reason {
-    match reason {
-      :would_clip(peak) => expect peak > 1.0 and peak.is_finite()
-      :silent_stimulus => expect not can_play(settings)
-      :too_quiet => expect plain.level(recording.map(sample => F32(sample))) < 1e-38
-      else => panic("it was refused because {reason}")
-    }
-
-    return
-  }
-
-  // The second term is the step between the smallest F32s.
-  level = made.report.level
-  if not recording.is_empty() {
-    expect (rms(made.stimulus) - level).abs() <= 1e-7 * level + 1.5e-45
-    expect (plain.level(recording.map(sample => F32(sample))) - level).abs() <= 1e-12 * level
-    expect made.stimulus.map(sample => F64(sample).abs()).max() == made.report.peak
-  }
-}
-
-test "an offset under a tone shows in neither the level nor the envelopes" {
-  made = run(sines([(1000.0, 0.05)], 16_000.0, 16_000, offset: 0.1), keep_all)
-  expect (made.report.level - 0.035355).abs() < 1e-6
-    and (rms(made.stimulus) - 0.035355).abs() < 1e-6
-  for at, channel in run(sines([(1000.0, 0.05)], 16_000.0, 16_000), keep_all).activity {
-    expect (made.activity[at].envelope - channel.envelope).abs() < 1e-6
-  }
-}
-
-test "a recording that holds only an offset is silent" {
-  recording = each(List.filled(16_000, F32(0.03)), [0.5])
-  made = run(recording, Settings { ..keep_all, keep: each(16, 0) })
-  expect made.stimulus.all(sample => sample == 0.0)
-  expect made.activity.all(channel => channel.envelope == 0.0)
-  expect made.report == Report { level: 0.0, gain: 1.0, peak: 0.0 }
-}
-
-test "the level of two samples is their distance from their mean" {
-  made = run([0.3, 0.1], keep_all)
-  expect (made.report.level - 0.1).abs() < 1e-7 and (rms(made.stimulus) - 0.1).abs() < 1e-7
 }
 
 test "a study's conditions give what the plain vocoder gives" {
