@@ -1,8 +1,20 @@
+// Tests of a whole call. A test that's about one stage is beside that stage, even if it makes one.
+
 import math { tau }
 import ./helpers {
   Condition, Run, buzz, can_play, ear, expect_plain_answer, keep_two, octaves, refusal, rms, run,
   sines, sweep,
 }
+
+// ---- What's heard ----
+
+// A steady tone in each octave, off its center, with the amplitudes 0.04, 0.08, 0.02 and 0.06.
+fn chord() -> List<F32> {
+  sines([(270.0, 0.04), (600.0, 0.08), (1200.0, 0.02), (2100.0, 0.06)], 8000.0, 1600)
+}
+
+// The centers of the four octaves.
+const centers = [282.84, 565.69, 1131.37, 2262.74]
 
 // The amplitude of one frequency in a stimulus, through a Hann window.
 fn amplitude_at(made: Run, hz: F64) -> F64 {
@@ -15,13 +27,6 @@ fn amplitude_at(made: Run, hz: F64) -> F64 {
   }
 
   2.0 * re.hypot(im) / size
-}
-
-const centers = [282.84, 565.69, 1131.37, 2262.74]
-
-// A steady tone in each octave, off its center, with the amplitudes 0.04, 0.08, 0.02 and 0.06.
-fn chord() -> List<F32> {
-  sines([(270.0, 0.04), (600.0, 0.08), (1200.0, 0.02), (2100.0, 0.06)], 8000.0, 1600)
 }
 
 test "tones come out at the centers of the kept bands only, in their original proportions" {
@@ -59,64 +64,6 @@ test "noise fills the kept band, and stays there" {
   expect power_between(made, 300, 1000) > 0.999 * total
 }
 
-test "a pause stays a pause" {
-  recording = sweep(0.1) + List.filled(2400, F32(0)) + sweep(0.1)
-  made = run(recording, Settings { ..keep_two, carrier: each(Carrier.all) })
-  expect rms(made.stimulus[1600..2400]) < 1e-6
-}
-
-test "a seed repeats its stimulus, and another seed changes the sound but not the activity" {
-  settings = Settings { ..keep_two, carrier: each(Carrier.all) }
-  first = run(sweep(0.1), settings)
-  other = run(sweep(0.1), Settings { ..settings, seed: each(0, 2, (1 << 32) + 1) })
-  expect run(sweep(0.1), settings) == first
-  expect other.stimulus != first.stimulus and other.activity == first.activity
-}
-
-// A study has to be able to make its stimuli again, so these numbers shouldn't change without
-// notice. hosts/c/test_library.c expects the same ones from the optimized library.
-test "a seed's samples are the same in every build" {
-  (carrier, expected) =
-    each((Carrier.noise, u64(7567413626675907099)), (Carrier.tone, u64(10573402059933427173)))
-  sawtooth = List.filled_by(800, at => F32(at % 50 - 25) / 256.0)
-  settings = Settings { ..keep_two, disabled: [1], smear_db_per_band: 12.0, carrier, seed: 2027 }
-  expect hash_of(run(sawtooth, settings).stimulus) == expected
-}
-
-fn hash_of(samples: [F32]) -> u64 {
-  var hash: u64 = 0
-  for sample in samples { hash = hash *% 1_000_003 +% u64(sample.bits()) }
-  hash
-}
-
-test "bad settings, buffers and samples are refused" {
-  var recording = sweep(0.1)
-  expect refusal(recording, Settings { ..keep_two, frame_size: 0 }) == :bad_frame_size
-  expect refusal(recording, Settings { ..keep_two, keep: -1 }) == :bad_keep
-  expect refusal(recording, Settings { ..keep_two, disabled: [0, 4] }) == :no_such_band(4)
-  expect refusal(recording, Settings { ..keep_two, disabled: [-1] }) == :no_such_band(-1)
-  for slope in [-0.1, F64.nan()] {
-    expect refusal(recording, Settings { ..keep_two, smear_db_per_band: slope }) == :bad_smear
-  }
-
-  for off in [-1, 1] {
-    expect refusal(recording, keep_two, samples: 800 + off) == :wrong_stimulus_size
-    expect refusal(recording, keep_two, channels: 40 + off) == :wrong_activity_size
-  }
-
-  recording[7] = each(F32.nan(), F32.infinity())
-  expect refusal(recording, keep_two) == :bad_sample(7)
-}
-
-test "any numbers give just enough frames, or are refused" (sample_count: Int, frame_size: Int) {
-  if frame_size >= 1 and 0 <= sample_count <= 1 << 56 {
-    room = i128(frame_count(sample_count, frame_size)) * i128(frame_size)
-    expect 0 <= room - i128(sample_count) < i128(frame_size)
-  } else {
-    expect frame_count(sample_count, frame_size) fails _
-  }
-}
-
 // Returns zeros if the samples are a sine of this frequency whose level changes in a straight line.
 fn without_tone(samples: [F32], hz: F64, sample_rate_hz: F64) -> List<F64> {
   twice_cosine = 2.0 * (tau * hz / sample_rate_hz).cos()
@@ -139,6 +86,14 @@ test "nothing of a dropped channel is heard in its frame, even as the choice cha
     expect without_tone(samples, center_hz, made.sample_rate_hz).all(rest => rest.abs() < 1e-6)
   }
 }
+
+test "a pause stays a pause" {
+  recording = sweep(0.1) + List.filled(2400, F32(0)) + sweep(0.1)
+  made = run(recording, Settings { ..keep_two, carrier: each(Carrier.all) })
+  expect rms(made.stimulus[1600..2400]) < 1e-6
+}
+
+// ---- Against the plain vocoder ----
 
 test "a study's conditions give what the plain vocoder gives" {
   (band_count, spacing, keep) = each(
@@ -177,6 +132,32 @@ test "any condition gives what the plain vocoder gives" (
   }
 }
 
+// ---- Seeds ----
+
+test "a seed repeats its stimulus, and another seed changes the sound but not the activity" {
+  settings = Settings { ..keep_two, carrier: each(Carrier.all) }
+  first = run(sweep(0.1), settings)
+  other = run(sweep(0.1), Settings { ..settings, seed: each(0, 2, (1 << 32) + 1) })
+  expect run(sweep(0.1), settings) == first
+  expect other.stimulus != first.stimulus and other.activity == first.activity
+}
+
+fn hash_of(samples: [F32]) -> u64 {
+  var hash: u64 = 0
+  for sample in samples { hash = hash *% 1_000_003 +% u64(sample.bits()) }
+  hash
+}
+
+// A study has to be able to make its stimuli again, so these numbers shouldn't change without
+// notice. hosts/c/test_library.c expects the same ones from the optimized library.
+test "a seed's samples are the same in every build" {
+  (carrier, expected) =
+    each((Carrier.noise, u64(7567413626675907099)), (Carrier.tone, u64(10573402059933427173)))
+  sawtooth = List.filled_by(800, at => F32(at % 50 - 25) / 256.0)
+  settings = Settings { ..keep_two, disabled: [1], smear_db_per_band: 12.0, carrier, seed: 2027 }
+  expect hash_of(run(sawtooth, settings).stimulus) == expected
+}
+
 fn study_hash(spacing: Spacing, band_count: Int, keep: Int, carrier: Carrier) -> u64 {
   layout = Layout { ..ear, band_count, spacing }
   settings = Settings { layout, frame_size: 128, keep, carrier, seed: 2027 }
@@ -191,4 +172,34 @@ test study_hash {
   :erb, 22, 22, :tone        => 5914315110982873375
   :linear, 8, 4, :noise      => 17748371744241318307
   :linear, 12, 1, :tone      => 14337935089211308225
+}
+
+// ---- Refusals ----
+
+test "bad settings, buffers and samples are refused" {
+  var recording = sweep(0.1)
+  expect refusal(recording, Settings { ..keep_two, frame_size: 0 }) == :bad_frame_size
+  expect refusal(recording, Settings { ..keep_two, keep: -1 }) == :bad_keep
+  expect refusal(recording, Settings { ..keep_two, disabled: [0, 4] }) == :no_such_band(4)
+  expect refusal(recording, Settings { ..keep_two, disabled: [-1] }) == :no_such_band(-1)
+  for slope in [-0.1, F64.nan()] {
+    expect refusal(recording, Settings { ..keep_two, smear_db_per_band: slope }) == :bad_smear
+  }
+
+  for off in [-1, 1] {
+    expect refusal(recording, keep_two, samples: 800 + off) == :wrong_stimulus_size
+    expect refusal(recording, keep_two, channels: 40 + off) == :wrong_activity_size
+  }
+
+  recording[7] = each(F32.nan(), F32.infinity())
+  expect refusal(recording, keep_two) == :bad_sample(7)
+}
+
+test "any numbers give just enough frames, or are refused" (sample_count: Int, frame_size: Int) {
+  if frame_size >= 1 and 0 <= sample_count <= 1 << 56 {
+    room = i128(frame_count(sample_count, frame_size)) * i128(frame_size)
+    expect 0 <= room - i128(sample_count) < i128(frame_size)
+  } else {
+    expect frame_count(sample_count, frame_size) fails _
+  }
 }
