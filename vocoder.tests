@@ -2,8 +2,8 @@
 
 import math { tau }
 import ./helpers {
-  Condition, Run, buzz, can_play, ear, expect_plain_answer, keep_two, octaves, refusal, rms, run,
-  sines, sweep,
+  Condition, Run, buzz, can_play, ear, expect_plain_answer, keep_two, octaves, placed_at, refusal,
+  rms, run, sines, sweep, with_edges,
 }
 
 // ---- What's heard ----
@@ -193,6 +193,47 @@ test "bad settings, buffers and samples are refused" {
 
   recording[7] = each(F32.nan(), F32.infinity())
   expect refusal(recording, keep_two) == :bad_sample(7)
+}
+
+test "a call with every fault is refused for each in turn, as the one before it is mended" {
+  sine = sines([(400.0, 0.05)], 16_000.0, 256)
+  var recording = copy sine
+  recording[7] = F32.nan()
+  var settings = Settings {
+    layout: with_edges([250.0, 1000.0, 500.0], :greenwood),
+    placement: placed_at([(900.0, 1500.0)], F64.nan()),
+    frame_size: 0,
+    keep: -1,
+    disabled: [2],
+    smear_db_per_band: -1.0,
+    pre_emphasis: 2.0,
+    seed: 0,
+  }
+
+  expect refusal(recording, settings, 255, 3) == :bad_edges
+  settings.layout.edges_hz = [250.0, 500.0, 1000.0]
+  expect refusal(recording, settings, 255, 3) == :wrong_place_count
+  settings.placement = placed_at([(400.0, 900.0), (800.0, 8000.0)], F64.nan())
+  expect refusal(recording, settings, 255, 3) == :bad_shift
+  settings.placement.shift_mm = 0.0
+  expect refusal(recording, settings, 255, 3) == :unusable_place(1)
+  settings.placement = placed_at([(400.0, 900.0), (800.0, 1500.0)])
+  expect refusal(recording, settings, 255, 3) == :place_out_of_order(1)
+  settings.placement = placed_at([(400.0, 800.0), (800.0, 1500.0)])
+  expect refusal(recording, settings, 255, 3) == :bad_frame_size
+  settings.frame_size = 128
+  expect refusal(recording, settings, 255, 3) == :bad_keep
+  settings.keep = 1
+  expect refusal(recording, settings, 255, 3) == :no_such_band(2)
+  settings.disabled = []
+  expect refusal(recording, settings, 255, 3) == :bad_smear
+  settings.smear_db_per_band = 12.0
+  expect refusal(recording, settings, 255, 3) == :bad_pre_emphasis
+  settings.pre_emphasis = 0.0
+  expect refusal(recording, settings, 255, 3) == :wrong_stimulus_size
+  expect refusal(recording, settings, 256, 3) == :wrong_activity_size
+  expect refusal(recording, settings, 256, 4) == :bad_sample(7)
+  expect run(sine, settings).activity.size == 4
 }
 
 test "any numbers give just enough frames, or are refused" (sample_count: Int, frame_size: Int) {

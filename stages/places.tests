@@ -19,6 +19,20 @@ test "places are listed as they were given, and by default are the bands" {
   expect listed.map(place => place.center_hz) == [750.0, 1250.0, 3500.0, 5000.0]
 }
 
+test "moving one edge of even bands or places moves the two centers beside it, and no other" {
+  even = list_bands(keep_all.layout)
+  var edges = even.map(band => band.low_hz) + [7000.0]
+  expect (edges[8] - 1179.06).abs() < 0.005
+  edges[8] += 10.0
+
+  ranges = List.filled_by(16, at => (edges[at], edges[at + 1]))
+  moved =
+    each(list_bands(with_edges(edges, :greenwood)), list_places(keep_all.layout, placed_at(ranges)))
+  expect even[7..9].map(band => band.center_hz.to_fixed(1)) == ["1046.6", "1326.2"]
+  expect moved[7..9].map(band => band.center_hz.to_fixed(1)) == ["1051.1", "1331.8"]
+  expect moved[..7] == even[..7] and moved[9..] == even[9..]
+}
+
 test "a shift moves each edge and center along the cochlea" {
   layout = with_edges(octave_edges)
   edges = [453.1, 831.5, 1588.3, 3101.9, 6129.0]
