@@ -1,8 +1,9 @@
 // Calls the library with no options, defaults or file formats in between, so that the
 // Python tests can measure it, and compare the caller with it. It shares no code with the caller.
 //
-// It reads floats from standard input. It prints the report and then each sample, each channel and
-// each channel's place, one to a line.
+// It takes every setting as NAME=VALUE, in any order, with each value as Python prints it. It reads
+// floats from standard input. It prints the report and then each sample, each channel and each
+// channel's place, one to a line.
 #include "vocoder.h"
 
 #include <assert.h>
@@ -10,39 +11,71 @@
 #include <stdlib.h>
 #include <string.h>
 
-enum { MOST = 1 << 17, FIRST_DISABLED = 15 };
+enum { MOST = 1 << 17 };
 static float recording[MOST], stimulus[MOST];
 static vocoder_Channel activity[MOST];
 static int64_t disabled[MOST];
 static double edges[MOST];
 static vocoder_Place places[MOST];
 
-// Its arguments are RATE LOW HIGH BANDS SPACING FRAME KEEP SMEAR CARRIER SEED EDGES PLACES SHIFT
-// PRE_EMPHASIS [DISABLED...]. EDGES and PLACES are lists as Python prints them.
-int main(int argc, char **argv) {
-  assert(argc >= FIRST_DISABLED);
-  for (int at = FIRST_DISABLED; at < argc; at++) disabled[at - FIRST_DISABLED] = atoi(argv[at]);
+// Returns the VALUE of the argument NAME=VALUE, which has to be there.
+static char *value_of(char **arguments, const char *name) {
+  size_t size = strlen(name);
+  for (; *arguments; arguments++) {
+    if (!strncmp(*arguments, name, size) && (*arguments)[size] == '=') return *arguments + size + 1;
+  }
+  abort();
+}
 
+static vocoder_Spacing spacing_named(const char *name) {
+  if (!strcmp(name, "greenwood")) return vocoder_Spacing_greenwood;
+  if (!strcmp(name, "erb")) return vocoder_Spacing_erb;
+  if (!strcmp(name, "logarithmic")) return vocoder_Spacing_logarithmic;
+  if (!strcmp(name, "linear")) return vocoder_Spacing_linear;
+  abort();
+}
+
+static vocoder_Carrier carrier_named(const char *name) {
+  if (!strcmp(name, "noise")) return vocoder_Carrier_noise;
+  if (!strcmp(name, "tone")) return vocoder_Carrier_tone;
+  abort();
+}
+
+static vocoder_Settings read_settings(char **arguments) {
   const char *marks = "[(, )]";
-  size_t edge_count = 0, place_count = 0;
-  for (char *edge = strtok(argv[11], marks); edge; edge = strtok(NULL, marks)) edges[edge_count++] = atof(edge);
-  for (char *low = strtok(argv[12], marks); low; low = strtok(NULL, marks)) {
+  size_t disabled_count = 0, edge_count = 0, place_count = 0;
+  for (char *band = strtok(value_of(arguments, "disabled"), marks); band; band = strtok(NULL, marks)) {
+    disabled[disabled_count++] = atoi(band);
+  }
+  for (char *edge = strtok(value_of(arguments, "edges"), marks); edge; edge = strtok(NULL, marks)) {
+    edges[edge_count++] = atof(edge);
+  }
+  for (char *low = strtok(value_of(arguments, "places"), marks); low; low = strtok(NULL, marks)) {
     places[place_count++] = (vocoder_Place){.low_hz = atof(low), .high_hz = atof(strtok(NULL, marks))};
   }
 
-  vocoder_Settings settings = {
-      .layout = {.sample_rate_hz = atof(argv[1]), .low_hz = atof(argv[2]), .high_hz = atof(argv[3]),
-                 .band_count = atoi(argv[4]), .spacing = atoi(argv[5]), .edges_hz = {.data = edges, .size = edge_count}},
-      .frame_size = atoi(argv[6]),
-      .keep = atoi(argv[7]),
-      .smear_db_per_band = {.is_some = strcmp(argv[8], "None") != 0, .value = atof(argv[8])},
-      .carrier = atoi(argv[9]),
-      .seed = strtoull(argv[10], NULL, 10),
-      .disabled = {.data = disabled, .size = argc - FIRST_DISABLED},
-      .placement = {.places = {.data = places, .size = place_count}, .shift_mm = atof(argv[13])},
-      .pre_emphasis = atof(argv[14]),
+  const char *smear = value_of(arguments, "smear");
+  return (vocoder_Settings){
+      .layout = {.sample_rate_hz = atof(value_of(arguments, "rate")),
+                 .low_hz = atof(value_of(arguments, "low")),
+                 .high_hz = atof(value_of(arguments, "high")),
+                 .band_count = atoi(value_of(arguments, "bands")),
+                 .spacing = spacing_named(value_of(arguments, "spacing")),
+                 .edges_hz = {.data = edges, .size = edge_count}},
+      .frame_size = atoi(value_of(arguments, "frame")),
+      .keep = atoi(value_of(arguments, "keep")),
+      .smear_db_per_band = {.is_some = strcmp(smear, "None") != 0, .value = atof(smear)},
+      .carrier = carrier_named(value_of(arguments, "carrier")),
+      .seed = strtoull(value_of(arguments, "seed"), NULL, 10),
+      .disabled = {.data = disabled, .size = disabled_count},
+      .placement = {.places = {.data = places, .size = place_count}, .shift_mm = atof(value_of(arguments, "shift"))},
+      .pre_emphasis = atof(value_of(arguments, "pre_emphasis")),
   };
+}
 
+int main(int argc, char **argv) {
+  assert(argc > 1);
+  vocoder_Settings settings = read_settings(argv + 1);
   vocoder_BandListOrProblem played = vocoder_list_places(&settings.layout, &settings.placement);
   assert(played.kind == vocoder_BandListOrProblem_ok);
 

@@ -28,6 +28,12 @@ def rms(samples):
     return math.sqrt(sum(x * x for x in samples) / len(samples))
 
 
+def level_of(recording):
+    """Returns a recording's RMS level about its mean."""
+    mean = sum(recording) / len(recording)
+    return rms([sample - mean for sample in recording])
+
+
 def speech():
     """Returns 2 s of 16-bit samples. Each half second has 0.15 s of hiss, 0.25 s of vowel, and a pause."""
     rng = random.Random(1)
@@ -40,6 +46,9 @@ def speech():
     return array.array("h", (round(x * 32767) for x in samples))
 
 
+SPEECH = speech()
+
+
 def write_wav(path, samples, rate=RATE, channels=1):
     with wave.open(str(path), "wb") as file:
         file.setparams((channels, 2, rate, 0, "NONE", ""))
@@ -47,4 +56,4 @@ def write_wav(path, samples, rate=RATE, channels=1):
 
 
 if __name__ == "__main__":
-    write_wav(sys.argv[1], speech())
+    write_wav(sys.argv[1], SPEECH)

@@ -4,7 +4,8 @@ import math
 import random
 import unittest
 
-from test_make_stimulus import DEFAULTS, GAPPED, OCTAVES, SPEECH, call_library, list_places
+from library import DEFAULTS, GAPPED, OCTAVES, call_library, list_places
+from sample_speech import SPEECH
 
 CONDITION = DEFAULTS | dict(keep=16, seed=7)
 EDGES = [(100 + 145.552) * ((7000 + 145.552) / (100 + 145.552)) ** (at / 16) - 145.552 for at in range(17)]
@@ -23,7 +24,7 @@ def transform(samples):
 
 def spectrum(recording, disabled=(), condition=CONDITION):
     """Returns the stimulus's power in each bin, before its gain."""
-    (_, gain, _), samples, _ = call_library(recording, condition, disabled)
+    (_, gain, _), samples, _ = call_library(recording, condition | dict(disabled=list(disabled)))
     return [abs(amplitude / gain) ** 2 for amplitude in transform(samples + [0] * (BINS - len(samples)))]
 
 

@@ -12,52 +12,19 @@ import tempfile
 import unittest
 import wave
 
-from sample_speech import rms, speech, write_wav
+from library import DEFAULTS, GAPPED, OCTAVES, call_library, list_places
+from sample_speech import SPEECH, level_of, rms, write_wav
 
-SPEECH = speech()
-
-# What the usage text promises when no option is given, in the order of call_library's arguments.
-DEFAULTS = dict(
-    rate=16_000, low=100, high=7000, bands=16, spacing=0, frame=128, keep=8, smear=None, carrier=0, seed=0,
-    edges=[], places=[], shift=0, pre_emphasis=0,
-)
-
-OCTAVES = dict(low=0, high=0, bands=0, edges=[250, 500, 1000, 2000, 4000], spacing=2)
-GAPPED = [(500, 1000), (1000, 1500), (3000, 4000), (4000, 6000)]
 OCTAVES_OPTIONS = "--edges 250,500,1000,2000,4000 --spacing logarithmic"
 GAPPED_OPTION = "--places 500:1000,1000:1500,3000:4000,4000:6000"
 
-# Each spacing's scale as it was published, in the order of the library's header.
-SCALES = [
-    lambda hz: math.log10(hz / 165.4 + 0.88) / 0.06,
-    lambda hz: 21.4 * math.log10(4.37 * hz / 1000 + 1),
-    math.log2,
-    lambda hz: hz,
-]
-
-
-def run_library(recording, condition, disabled):
-    arguments = [str(value) for value in [*condition.values(), *disabled]]
-    floats = array.array("f", (sample / 32767 for sample in recording))
-    done = subprocess.run(["dist/call_library", *arguments], input=floats.tobytes(), capture_output=True, check=True)
-    return [[float(word) for word in line.split()] for line in done.stdout.splitlines()]
-
-
-def call_library(recording, condition, disabled):
-    """Returns the report, the samples and the channels that the library itself gives."""
-    report, *rows = run_library(recording, condition, disabled)
-    return report, [sample for [sample] in rows[: len(recording)]], rows[len(recording) : -len(list_places(condition))]
-
-
-def list_places(condition):
-    """Returns the low edge, the center and the high edge of each channel's place."""
-    return run_library([], condition, [])[1:]
-
-
-def level_of(recording):
-    """Returns a recording's RMS level about its mean."""
-    mean = sum(recording) / len(recording)
-    return rms([sample - mean for sample in recording])
+# Each spacing's scale as it was published.
+SCALES = dict(
+    greenwood=lambda hz: math.log10(hz / 165.4 + 0.88) / 0.06,
+    erb=lambda hz: 21.4 * math.log10(4.37 * hz / 1000 + 1),
+    logarithmic=math.log2,
+    linear=lambda hz: hz,
+)
 
 
 def read_wav(path):
@@ -138,12 +105,12 @@ class MakeStimulusTest(unittest.TestCase):
         self.assertIn(message, done.stderr)
         self.assertEqual((self.stimulus.read_text(), self.activity.read_text()), ("old stimulus", "old activity"))
 
-    def assert_condition(self, options, disabled=(), **changes):
+    def assert_condition(self, options, **changes):
         """Checks all that the caller writes against a call of the library, with these changes to the defaults."""
         condition = DEFAULTS | changes
         recording = SPEECH[1000:5001]
         write_wav(self.recording, recording, rate=condition["rate"])
-        (level, gain, peak), samples, channels = call_library(recording, condition, disabled)
+        (level, gain, peak), samples, channels = call_library(recording, condition)
 
         done = self.call(options)
         report = f"level {20 * math.log10(level):.1f} dB, gain {20 * math.log10(gain):.1f} dB, peak {peak:.3f}\n"
@@ -173,8 +140,8 @@ class MakeStimulusTest(unittest.TestCase):
 
     def test_each_option_changes_its_own_setting_and_no_other(self):
         self.assert_condition("")
-        for spacing, name in enumerate(["greenwood", "erb", "logarithmic", "linear"]):
-            self.assert_condition(f"--spacing {name}", spacing=spacing)
+        for spacing in SCALES:
+            self.assert_condition(f"--spacing {spacing}", spacing=spacing)
         self.assert_condition("--bands 22", bands=22)
         self.assert_condition("--low 187.5", low=187.5)
         self.assert_condition("--high 5000.5", high=5000.5)
@@ -183,7 +150,7 @@ class MakeStimulusTest(unittest.TestCase):
         self.assert_condition("--disable 2 --disable 0 --disable 15", disabled=[2, 0, 15])
         self.assert_condition("--smear 4.5", smear=4.5)
         self.assert_condition("--smear 0", smear=0)
-        self.assert_condition("--tones", carrier=1)
+        self.assert_condition("--tones", carrier="tone")
         self.assert_condition("--seed 18446744073709551615", seed=2**64 - 1)
         self.assert_condition("--edges 187.5,313,5e3", low=0, high=0, bands=0, edges=[187.5, 313, 5000])
         self.assert_condition("--bands 2 --places 400.5:800,900:1500", bands=2, places=[(400.5, 800), (900, 1500)])
@@ -194,14 +161,14 @@ class MakeStimulusTest(unittest.TestCase):
     def test_options_work_together(self):
         self.assert_condition(
             "--seed 7 --tones --smear 12 --disable 4 --frame 300 --keep 2 --high 3500 --low 250 --bands 9 --spacing erb",
-            rate=8000, low=250, high=3500, bands=9, spacing=1, frame=300, keep=2, smear=12, carrier=1, seed=7,
-            disabled=[4],
+            rate=8000, low=250, high=3500, bands=9, spacing="erb", frame=300, keep=2, smear=12, carrier="tone",
+            seed=7, disabled=[4],
         )
 
     def test_a_maps_options_work_together_and_the_last_of_each_counts(self):
         self.assert_condition(
             f"--places 1:2 --edges 1,2,3,4,5,6 --shift 9 {GAPPED_OPTION} --shift 1 {OCTAVES_OPTIONS} --tones --keep 2",
-            **OCTAVES, places=GAPPED, shift=1, carrier=1, keep=2,
+            **OCTAVES, places=GAPPED, shift=1, carrier="tone", keep=2,
         )
 
     def test_the_table_says_where_each_channel_was_measured_and_played(self):

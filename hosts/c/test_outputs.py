@@ -10,8 +10,7 @@ import tempfile
 import time
 import unittest
 
-from sample_speech import write_wav
-from test_make_stimulus import SPEECH
+from sample_speech import SPEECH, write_wav
 
 USUAL_REPORT = b"level -25.3 dB, gain 0.3 dB, peak 0.286\n"
 

@@ -1,13 +1,8 @@
 """Gives the built library the sample speech, with an implant's edges, places and shifts."""
-import hashlib
 import unittest
 
-from sample_speech import rms
-from test_make_stimulus import DEFAULTS, GAPPED, OCTAVES, SPEECH, call_library, level_of, list_places
-
-# The report, samples and activity of the usual bands, with noise and with tones, from the library as
-# it was before it had edges or places.
-USUAL_HASHES = ["76c398be4fc9cb95", "4d9325f9ae2de364"]
+from library import DEFAULTS, GAPPED, OCTAVES, USUAL_HASHES, call_library, hash_of, list_places
+from sample_speech import SPEECH, level_of, rms
 
 
 class PlaceTest(unittest.TestCase):
@@ -15,16 +10,16 @@ class PlaceTest(unittest.TestCase):
         bands = [(low, high) for low, _, high in list_places(DEFAULTS)]
         edges = [low for low, _ in bands] + [7000]
         ways = [{}, dict(low=0, high=0, bands=0, edges=edges), dict(edges=edges), dict(shift=-0.0), dict(places=bands)]
-        for carrier, expected in enumerate(USUAL_HASHES):
+        for carrier, expected in USUAL_HASHES.items():
             for way in ways:
                 with self.subTest(carrier=carrier, way=way):
-                    made = call_library(SPEECH, DEFAULTS | dict(seed=7, carrier=carrier) | way, [])
-                    self.assertEqual(hashlib.sha256(repr(made).encode()).hexdigest()[:16], expected)
+                    made = call_library(SPEECH, DEFAULTS | dict(seed=7, carrier=carrier) | way)
+                    self.assertEqual(hash_of(made), expected)
 
     def test_where_channels_play_changes_the_stimulus_but_not_the_activity_or_the_level(self):
-        condition = DEFAULTS | OCTAVES | dict(keep=2, smear=12, seed=7)
+        condition = DEFAULTS | OCTAVES | dict(keep=2, disabled=[2], smear=12, seed=7)
         placements = [{}, dict(shift=-1), dict(shift=3), dict(places=GAPPED), dict(places=GAPPED, shift=1)]
-        _, stimuli, activities = zip(*(call_library(SPEECH, condition | placement, [2]) for placement in placements))
+        _, stimuli, activities = zip(*(call_library(SPEECH, condition | placement) for placement in placements))
         self.assertTrue(all(activity == activities[0] for activity in activities))
         self.assertEqual(len({tuple(stimulus) for stimulus in stimuli}), 5)
         for stimulus in stimuli:
