@@ -1,17 +1,13 @@
 """Runs the built caller on WAV files, and checks what it writes."""
 import array
-import csv
 import hashlib
 import itertools
 import math
-import pathlib
 import random
 import struct
-import subprocess
-import tempfile
 import unittest
-import wave
 
+from caller import CallerTest
 from library import DEFAULTS, GAPPED, OCTAVES, call_library, list_places
 from sample_speech import SPEECH, level_of, rms, write_wav
 
@@ -25,11 +21,6 @@ SCALES = dict(
     logarithmic=math.log2,
     linear=lambda hz: hz,
 )
-
-
-def read_wav(path):
-    with wave.open(str(path)) as file:
-        return array.array("h", file.readframes(file.getnframes()))
 
 
 def chunk(tag, contents):
@@ -73,37 +64,10 @@ def draw_trailer(rng):
     ])
 
 
-class MakeStimulusTest(unittest.TestCase):
-    def setUp(self):
-        folder = tempfile.TemporaryDirectory()
-        self.addCleanup(folder.cleanup)
-        self.paths = [pathlib.Path(folder.name, name) for name in ["in.wav", "out.wav", "out.csv"]]
-        self.recording, self.stimulus, self.activity = self.paths
-        write_wav(self.recording, SPEECH)
-
-    def call(self, options):
-        return subprocess.run(["dist/make_stimulus", *options.split(), *self.paths], capture_output=True, text=True)
-
-    def make(self, options=""):
-        done = self.call(options)
-        self.assertEqual((done.returncode, done.stderr), (0, ""))
-        return read_wav(self.stimulus)
-
-    def frames(self, bands=16):
-        rows = [{k: float(v) for k, v in row.items()} for row in csv.DictReader(self.activity.read_text().splitlines())]
-        return [rows[at : at + bands] for at in range(0, len(rows), bands)]
-
+class MakeStimulusTest(CallerTest):
     def assert_same_level(self, stimulus, recording):
         self.assertEqual(len(stimulus), len(recording))
         self.assertAlmostEqual(20 * math.log10(rms(stimulus) / level_of(recording)), 0, delta=0.001)
-
-    def assert_refused(self, options, code, message):
-        self.stimulus.write_text("old stimulus")
-        self.activity.write_text("old activity")
-        done = self.call(options)
-        self.assertEqual(done.returncode, code)
-        self.assertIn(message, done.stderr)
-        self.assertEqual((self.stimulus.read_text(), self.activity.read_text()), ("old stimulus", "old activity"))
 
     def assert_condition(self, options, **changes):
         """Checks all that the caller writes against a call of the library, with these changes to the defaults."""
@@ -112,16 +76,15 @@ class MakeStimulusTest(unittest.TestCase):
         write_wav(self.recording, recording, rate=condition["rate"])
         (level, gain, peak), samples, channels = call_library(recording, condition)
 
-        done = self.call(options)
         report = f"level {20 * math.log10(level):.1f} dB, gain {20 * math.log10(gain):.1f} dB, peak {peak:.3f}\n"
-        self.assertEqual((done.returncode, done.stderr, done.stdout), (0, "", report), options)
+        self.assertEqual(self.assert_succeeds(options), report.encode(), options)
 
         expected = self.stimulus.with_name("expected.wav")
         write_wav(expected, array.array("h", (round(x * 32767) for x in samples)), rate=condition["rate"])
         self.assertTrue(self.stimulus.read_bytes() == expected.read_bytes(), f"the stimulus of {options!r}")
 
         places = list_places(condition)
-        frames = self.frames(len(places))
+        frames = self.read_frames(len(places))
         written = [[row[name] for name in ["envelope", "enabled", "kept", "drive"]] for rows in frames for row in rows]
         self.assertTrue(written == channels, f"the activity of {options!r}")
 
@@ -177,8 +140,8 @@ class MakeStimulusTest(unittest.TestCase):
             self.make(f"{OCTAVES_OPTIONS} {options}")
             header = self.activity.read_text().splitlines()[0]
             self.assertEqual(header, "frame,band,center_hz,envelope,enabled,kept,drive,played_hz")
-            self.assertEqual(len(self.frames(4)), 250)
-            for frame in self.frames(4):
+            self.assertEqual(len(self.read_frames(4)), 250)
+            for frame in self.read_frames(4):
                 self.assertEqual([(row["center_hz"], row["played_hz"]) for row in frame], list(zip(centers, played)))
 
     def test_a_malformed_list_gives_the_usage(self):
@@ -186,24 +149,23 @@ class MakeStimulusTest(unittest.TestCase):
         places = ["500", "", "500:", ":500", "400,800", "400:800,", "400:800,900", "400:800:900", "400:800,,900:1500"]
         for options in [*(f"--edges={text}" for text in edges), *(f"--places={text}" for text in places), "--shift 1mm"]:
             with self.subTest(options=options):
-                self.assert_refused(options, 2, "usage:")
+                self.assert_refused("usage:", options, code=2)
 
     def test_edges_with_a_range_or_a_count_give_the_usage_even_if_they_agree(self):
         for other in ["--bands 1", "--bands 16", "--bands 0", "--low 250", "--high 500"]:
-            self.assert_refused(f"--edges 250,500 {other}", 2, "usage:")
-            self.assert_refused(f"{other} --edges 250,500", 2, "usage:")
+            self.assert_refused("usage:", f"--edges 250,500 {other}", code=2)
+            self.assert_refused("usage:", f"{other} --edges 250,500", code=2)
 
     def test_a_bad_map_is_refused_for_its_bands_or_for_its_places(self):
-        self.assert_refused("--edges 500", 1, "the bands need at least two edges")
-        self.assert_refused("--edges 500,8000", 1, "the bands must lie")
-        self.assert_refused("--places 400:800", 1, "one place for each channel")
-        self.assert_refused("--edges 250,500,1000 --places 400:900,800:1500", 1, "channel 1's place")
-        self.assert_refused("--shift 1 --disable 15", 1, "channel 15's place")
-        self.assert_refused("--shift nan", 1, "shift must be a finite number")
+        self.assert_refused("the bands need at least two edges", "--edges 500")
+        self.assert_refused("the bands must lie", "--edges 500,8000")
+        self.assert_refused("one place for each channel", "--places 400:800")
+        self.assert_refused("channel 1's place", "--edges 250,500,1000 --places 400:900,800:1500")
+        self.assert_refused("channel 15's place", "--shift 1 --disable 15")
+        self.assert_refused("shift must be a finite number", "--shift nan")
 
     def test_a_shift_with_no_room_writes_neither_file(self):
-        self.assertEqual(self.call("--shift 1").returncode, 1)
-        self.assertFalse(self.stimulus.exists() or self.activity.exists())
+        self.assert_refused("channel 15's place", "--shift 1", self.outputs)
 
     def test_pre_emphasis_gives_the_channel_to_a_weak_high_sine(self):
         angles = (math.tau * at / 16_000 for at in range(16_000))
@@ -213,16 +175,15 @@ class MakeStimulusTest(unittest.TestCase):
             self.make(f"{OCTAVES_OPTIONS} --keep 1 {option}")
             header = self.activity.read_text().splitlines()[0]
             self.assertEqual(header, "frame,band,center_hz,envelope,enabled,kept,drive,played_hz")
-            kept = [[row["band"] for row in frame if row["kept"]] for frame in self.frames(4)]
+            kept = [[row["band"] for row in frame if row["kept"]] for frame in self.read_frames(4)]
             self.assertEqual(kept, [[band]] * 125)
 
     def test_a_bad_pre_emphasis_writes_neither_file(self):
-        self.assertEqual(self.call("--pre-emphasis 1.5").returncode, 1)
-        self.assertFalse(self.stimulus.exists() or self.activity.exists())
+        self.assert_refused("the pre-emphasis must be", "--pre-emphasis 1.5", self.outputs)
         for text in ["1.5", "-0.01", "inf", "nan"]:
-            self.assert_refused(f"--pre-emphasis {text}", 1, "the pre-emphasis must be a number from 0 to 1")
+            self.assert_refused("the pre-emphasis must be a number from 0 to 1", f"--pre-emphasis {text}")
         for option in ["--pre-emphasis much", "--pre-emphasis=", "--pre-emphasis 0,95", "--pre-emphasis 0.95x"]:
-            self.assert_refused(option, 2, "usage:")
+            self.assert_refused("usage:", option, code=2)
 
     def test_the_stimulus_and_the_default_frame_follow_the_recordings_rate(self):
         for rate, frame in [(22_050, 176), (44_100, 353), (96_000, 768)]:
@@ -244,7 +205,7 @@ class MakeStimulusTest(unittest.TestCase):
                     else:
                         # Rounding moves a sample by half a step at most, which is 0.1 dB of 44 steps.
                         self.assertLess(level_of(recording), 44)
-                        self.assert_refused(options, 1, "too quiet")
+                        self.assert_refused("too quiet", options)
 
     def test_a_written_stimulus_has_the_recordings_level_whatever_its_offset(self):
         for divisor, offset in itertools.product([1, 8, 200], [-20_000, -1, 40, 983]):
@@ -262,20 +223,19 @@ class MakeStimulusTest(unittest.TestCase):
     def test_an_offset_does_not_raise_quiet_speech(self):
         for offset in [0, 983]:
             write_wav(self.recording, array.array("h", (round(x / 8) + offset for x in SPEECH)))
-            done = self.call("--seed 7")
-            self.assertEqual((done.returncode, done.stdout.split(",")[0]), (0, "level -43.4 dB"))
+            self.assertEqual(self.assert_succeeds("--seed 7").split(b",")[0], b"level -43.4 dB")
 
     def test_each_frame_keeps_its_strongest_enabled_channels(self):
         self.make("--keep 3 --disable 2 --disable 15")
-        self.assertEqual(len(self.frames()), 250)
-        for frame in self.frames():
+        self.assertEqual(len(self.read_frames()), 250)
+        for frame in self.read_frames():
             ranked = sorted(set(range(16)) - {2, 15}, key=lambda band: (-frame[band]["envelope"], band))
             self.assertEqual([row["band"] for row in frame if row["kept"]], sorted(ranked[:3]))
             self.assertEqual([row["band"] for row in frame if row["drive"]], sorted(ranked[:3]))
 
     def test_the_kept_channel_follows_the_hiss_and_each_vowel(self):
         self.make("--keep 1")
-        kept_hz = [row["center_hz"] for frame in self.frames() for row in frame if row["kept"]]
+        kept_hz = [row["center_hz"] for frame in self.read_frames() for row in frame if row["kept"]]
         for frame, hz in [(9, 6000), (34, 270), (97, 570)]:
             self.assertLess(abs(math.log2(kept_hz[frame] / hz)), 0.25)
 
@@ -291,38 +251,37 @@ class MakeStimulusTest(unittest.TestCase):
             ("--seed 7 --tones", "80fe6acf85c89c7a"),
             ("--seed 7 --bands 22 --keep 4 --pre-emphasis 0.95", "71ba15bdbd24dcee"),
         ]:
-            self.make(options)
-            both = self.stimulus.read_bytes() + self.activity.read_bytes()
+            both = b"".join(self.make_pair(options))
             self.assertEqual(hashlib.sha256(both).hexdigest()[:16], expected, options)
 
     def test_clipping_is_refused(self):
         # No noise can reach the level of a full-scale square wave without clipping.
         write_wav(self.recording, array.array("h", [32767] * 16 + [-32767] * 16) * 100)
-        self.assert_refused("", 1, "would clip")
+        self.assert_refused("would clip")
 
     def test_a_stimulus_that_would_round_away_to_silence_is_refused(self):
         write_wav(self.recording, array.array("h", [1] + [0] * 100) * 300)
-        self.assert_refused("", 1, "too quiet")
+        self.assert_refused("too quiet")
 
     def test_bad_options_are_refused(self):
-        self.assert_refused("--high 8000", 1, "below half the sample rate")
-        self.assert_refused("--disable 16", 1, "no band 16")
-        self.assert_refused("--frame 0", 1, "at least one sample")
+        self.assert_refused("below half the sample rate", "--high 8000")
+        self.assert_refused("no band 16", "--disable 16")
+        self.assert_refused("at least one sample", "--frame 0")
         for options in ["--seed -1", "--keep 2x", "--spacing bark", "--smear loud", "extra.wav"]:
-            self.assert_refused(options, 2, "usage:")
+            self.assert_refused("usage:", options, code=2)
 
     def test_a_damaged_or_stereo_recording_is_refused(self):
         whole = self.recording.read_bytes()
         for size in [0, 11, 30, 42, len(whole) - 1]:
             self.recording.write_bytes(whole[:size])
-            self.assert_refused("", 1, "not a whole mono")
+            self.assert_refused("not a whole mono")
         write_wav(self.recording, SPEECH, channels=2)
-        self.assert_refused("", 1, "not a whole mono")
+        self.assert_refused("not a whole mono")
 
     def test_a_recording_whose_header_was_never_finished_is_refused(self):
         # A recorder fills in the sizes when it closes the file, so a crash leaves them at zero.
         self.recording.write_bytes(riff(format_chunk(), chunk(b"data", b"")) + SPEECH.tobytes())
-        self.assert_refused("", 1, "not a whole mono")
+        self.assert_refused("not a whole mono")
 
     def test_no_sound_in_a_recording_is_left_out_without_warning(self):
         # The samples that are left out may begin with a pause, or look like a chunk's name.
@@ -338,7 +297,7 @@ class MakeStimulusTest(unittest.TestCase):
             for layout, contents in layouts.items():
                 with self.subTest(size=size, layout=layout):
                     self.recording.write_bytes(contents)
-                    self.assert_refused("", 1, "not a whole mono")
+                    self.assert_refused("not a whole mono")
 
     def test_tags_and_padding_after_a_recording_are_passed_over(self):
         expected = self.make()
@@ -348,23 +307,21 @@ class MakeStimulusTest(unittest.TestCase):
             self.assertEqual(self.make(), expected)
 
     def test_no_sound_after_an_id3_tag_is_left_out_without_warning(self):
-        self.make()
-        whole, *usual = (path.read_bytes() for path in self.paths)
+        whole, usual = self.recording.read_bytes(), self.make_pair()
         tag = id3v2(3, bytes(300))
         for case, tail in enumerate([ID3V1, tag, id3v2(4, bytes(300), 0x10), chunk(b"ID3 ", tag), tag + ID3V1]):
             with self.subTest(case=case):
                 self.recording.write_bytes(whole + tail)
-                self.make()
-                self.assertTrue([self.stimulus.read_bytes(), self.activity.read_bytes()] == usual)
+                self.assertTrue(self.make_pair() == usual)
                 for more in [whole, SPEECH.tobytes()]:
                     self.recording.write_bytes(whole + tail + more)
-                    self.assert_refused("", 1, "not a whole mono")
+                    self.assert_refused("not a whole mono")
 
     def test_an_id3_tag_that_is_cut_short_is_refused(self):
         whole = self.recording.read_bytes()
         for tail in [b"TAG" + bytes(60), id3v2(3, bytes(300))[:-100]]:
             self.recording.write_bytes(whole + tail)
-            self.assert_refused("", 1, "not a whole mono")
+            self.assert_refused("not a whole mono")
 
     def test_whatever_follows_the_samples_covers_exactly_its_own_length(self):
         write_wav(self.recording, SPEECH[3000:3200])
@@ -381,7 +338,7 @@ class MakeStimulusTest(unittest.TestCase):
                 cuts = [last[:-1], last[: rng.randrange(1, len(last))], last[: rng.randrange(1, 8)]]
                 for end in [*cuts, *(last + more for more in [b"\1", whole, whole[36:], whole[44:]])]:
                     self.recording.write_bytes(start + end)
-                    self.assert_refused("--bands 1", 1, "not a whole mono")
+                    self.assert_refused("not a whole mono", "--bands 1")
 
     def test_an_id3_tags_size_has_7_bits_in_each_of_its_bytes(self):
         whole, expected = self.recording.read_bytes(), self.make()
@@ -392,14 +349,14 @@ class MakeStimulusTest(unittest.TestCase):
         # With an eighth bit set, there's no telling where the tag ends.
         for at in range(6, 10):
             self.recording.write_bytes(whole + tag[:at] + bytes([tag[at] | 0x80]) + tag[at + 1 :] + bytes(1 << 22))
-            self.assert_refused("", 1, "not a whole mono")
+            self.assert_refused("not a whole mono")
 
     def test_a_recording_in_another_encoding_is_refused(self):
         plain = [format_chunk(bits=8), format_chunk(bits=24), format_chunk(encoding=3), b""]
         extensible = [extensible_chunk(bits=24), extensible_chunk(encoding=3), extensible_chunk()[:-1] + b"?"]
         for header in [*plain, *extensible, format_chunk(encoding=0xFFFE)]:
             self.recording.write_bytes(riff(header, chunk(b"data", SPEECH[:6000].tobytes())))
-            self.assert_refused("", 1, "not a whole mono")
+            self.assert_refused("not a whole mono")
 
     def test_a_recordings_other_chunks_are_passed_over(self):
         expected = self.make()
@@ -412,14 +369,6 @@ class MakeStimulusTest(unittest.TestCase):
         self.recording.write_bytes(riff(extensible_chunk(), chunk(b"data", SPEECH.tobytes())))
         self.assertEqual(self.make(), expected)
 
-    def test_a_recording_is_read_from_a_pipe(self):
-        expected = self.make()
-        command = ["dist/make_stimulus", "/dev/stdin", self.stimulus, self.activity]
-        self.stimulus.unlink()
-        done = subprocess.run(command, input=self.recording.read_bytes(), capture_output=True)
-        self.assertEqual((done.returncode, done.stderr), (0, b""))
-        self.assertEqual(read_wav(self.stimulus), expected)
-
     def test_the_stimulus_is_the_same_however_a_recording_is_laid_out_or_delivered(self):
         write_wav(self.recording, SPEECH[:3000])
         expected = self.make()
@@ -431,64 +380,13 @@ class MakeStimulusTest(unittest.TestCase):
             for source in [self.recording, "/dev/stdin"]:
                 with self.subTest(case=case, source=source):
                     self.stimulus.unlink(missing_ok=True)
-                    command = ["dist/make_stimulus", source, self.stimulus, self.activity]
-                    done = subprocess.run(command, input=contents, capture_output=True)
-                    self.assertEqual((done.returncode, done.stderr), (0, b""))
-                    self.assertEqual(read_wav(self.stimulus), expected)
-
-    def test_the_recording_is_not_overwritten_by_its_stimulus(self):
-        self.paths[1] = self.recording
-        self.assertEqual(self.call("").returncode, 1)
-        self.assertTrue(read_wav(self.recording) == SPEECH)
-
-    def test_no_file_is_used_for_two_things_by_any_name(self):
-        # The fourth file is standard output, which gets the report.
-        files = [*self.paths, self.recording.with_name("report.txt")]
-        for path in files[1:]:
-            path.write_text(f"old {path.name}")
-        contents = [path.read_bytes() for path in files]
-        for first, second in itertools.combinations(range(4), 2):
-            symbolic, hard = (files[first].with_name(f"{kind}{first}{second}") for kind in ["symbolic", "hard"])
-            symbolic.symlink_to(files[first])
-            hard.hardlink_to(files[first])
-            for alias in [files[first], f"{files[first].parent}/./{files[first].name}", symbolic, hard]:
-                for path, old in zip(files, contents):
-                    path.write_bytes(old)
-                *arguments, report_path = files[:second] + [alias] + files[second + 1 :]
-                with self.subTest(first=first, second=second, alias=alias), open(report_path, "ab") as report:
-                    done = subprocess.run(["dist/make_stimulus", *arguments], stdout=report, stderr=subprocess.PIPE)
-                    self.assertEqual(done.returncode, 1)
-                    self.assertIn(b"same file", done.stderr)
-                    self.assertTrue([path.read_bytes() for path in files] == contents)
-
-    def test_the_outputs_may_share_a_device_but_not_a_new_file(self):
-        for path, code in [("/dev/null", 0), (self.stimulus, 1)]:
-            self.paths[1:] = [path, path]
-            self.assertEqual(self.call("").returncode, code)
-
-    @unittest.skipUnless(pathlib.Path("/dev/full").exists(), "it needs a device that's always full")
-    def test_a_full_disk_is_reported(self):
-        # A short output only fails when it's closed, and a long one before that.
-        for size in [100, len(SPEECH)]:
-            write_wav(self.recording, SPEECH[:size])
-            for outputs in [["/dev/full", self.activity], [self.stimulus, "/dev/full"]]:
-                self.paths[1:] = outputs
-                done = self.call("")
-                self.assertEqual((done.returncode, done.stdout), (1, ""))
-                self.assertIn("/dev/full", done.stderr)
-
-    @unittest.skipUnless(pathlib.Path("/dev/full").exists(), "it needs a device that's always full")
-    def test_a_report_that_cannot_be_written_is_an_error(self):
-        with open("/dev/full", "w") as full:
-            done = subprocess.run(["dist/make_stimulus", *self.paths], stdout=full, stderr=subprocess.PIPE)
-        self.assertEqual(done.returncode, 1)
-        self.assertIn(b"standard output", done.stderr)
+                    self.assertEqual(self.make(recording=source, input=contents), expected)
 
     def test_a_long_recording_that_is_mostly_silence(self):
         recording = SPEECH * 45 + array.array("h", [0]) * (48_000 * 90)
         write_wav(self.recording, recording, rate=48_000)
         for option in ["", "--pre-emphasis 0.95"]:
-            self.assert_same_level(self.make(f"--bands 22 --high 20000 {option}"), recording)
+            self.assert_same_level(self.make(f"--bands 22 --high 20000 {option}", timeout=None), recording)
 
 
 if __name__ == "__main__":

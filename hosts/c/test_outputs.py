@@ -1,15 +1,14 @@
 """Gives the built caller outputs of every kind, and checks what a run leaves behind."""
 import itertools
 import os
-import pathlib
 import resource
 import signal
 import socket
 import subprocess
-import tempfile
 import time
 import unittest
 
+from caller import CallerTest
 from sample_speech import SPEECH, write_wav
 
 USUAL_REPORT = b"level -25.3 dB, gain 0.3 dB, peak 0.286\n"
@@ -18,7 +17,8 @@ USUAL_REPORT = b"level -25.3 dB, gain 0.3 dB, peak 0.286\n"
 ORDINARY = ["new file", "old file", "hard link", "link to an old file", "link to a new file"]
 WORKING = [*ORDINARY, "named pipe", "pipe", "null device"]
 UNOPENABLE = ["missing folder", "link into a missing folder", "folder", "link to itself", "socket"]
-UNWRITABLE = ["pipe whose reader left", *["full device"] * os.path.exists("/dev/full")]
+HAS_FULL_DEVICE = os.path.exists("/dev/full")
+UNWRITABLE = ["pipe whose reader left", *["full device"] * HAS_FULL_DEVICE]
 
 
 def limit_files(size, on_signal=signal.SIG_IGN):
@@ -31,45 +31,7 @@ def limit_files(size, on_signal=signal.SIG_IGN):
     return limit
 
 
-class CallerTest(unittest.TestCase):
-    samples = SPEECH
-
-    def setUp(self):
-        self.recording = self.new_folder() / "in.wav"
-        write_wav(self.recording, self.samples)
-        self.start_again()
-
-    def new_folder(self):
-        return pathlib.Path(self.enterContext(tempfile.TemporaryDirectory()))
-
-    def start_again(self):
-        self.folder = self.new_folder()
-        self.stimulus, self.activity = self.folder / "out.wav", self.folder / "out.csv"
-
-    def call(self, *outputs, options=(), **how):
-        how = dict(stdout=subprocess.PIPE, stderr=subprocess.PIPE, close_fds=False, timeout=60) | how
-        return subprocess.run(["dist/make_stimulus", *options, self.recording, *outputs], **how)
-
-    def make_pair(self):
-        self.assertEqual(self.call(self.stimulus, self.activity).returncode, 0)
-        return [self.stimulus.read_bytes(), self.activity.read_bytes()]
-
-    def listing(self):
-        """Returns where each link in the folder leads, what each ordinary file holds, and None for the rest."""
-        return {
-            path.name: os.readlink(path) if path.is_symlink() else path.read_bytes() if path.is_file() else None
-            for path in self.folder.iterdir()
-        }
-
-    def assert_refused(self, *outputs, **how):
-        before = self.listing()
-        done = self.call(*outputs, **how)
-        self.assertEqual(done.returncode, 1)
-        self.assertFalse(done.stdout)
-        self.assertIn(b"make_stimulus: ", done.stderr)
-        self.assertTrue(self.listing() == before, "a file was made or changed")
-        return done.stderr
-
+class OutputTest(CallerTest):
     def assert_no_mismatch(self, before):
         """Checks that the ordinary files are all as they were or all absent or empty, and that none is new."""
         after = self.listing()
@@ -77,29 +39,63 @@ class CallerTest(unittest.TestCase):
         self.assertTrue(after == before or after == emptied, "a file is new, or only some were changed")
 
 
-class SampleSpeechTest(CallerTest):
+class SampleSpeechTest(OutputTest):
     def test_a_table_that_cannot_be_opened_leaves_the_stimulus_alone(self):
         for has_old_pair in [False, True]:
             if has_old_pair:
                 self.make_pair()
             for table in [self.folder / "missing" / "out.csv", self.folder]:
                 with self.subTest(has_old_pair=has_old_pair, table=table):
-                    self.assert_refused(self.stimulus, table, options=["--keep", "2"])
+                    self.assert_refused(f"{table}: ", "--keep 2", [self.stimulus, table])
 
     def test_one_new_path_for_both_outputs_leaves_no_file(self):
-        self.assertIn(b"same file", self.assert_refused(self.stimulus, self.stimulus))
+        self.assert_refused("same file", outputs=[self.stimulus, self.stimulus])
+
+    def test_the_recording_is_not_overwritten_by_its_stimulus(self):
+        self.assert_refused("same file", outputs=[self.recording, self.activity])
+
+    def test_no_file_is_used_for_two_things_by_any_name(self):
+        # The fourth file is standard output, which gets the report.
+        files = [self.recording, *self.outputs, self.folder / "report.txt"]
+        for path in files[1:]:
+            path.write_text(f"old {path.name}")
+        for first, second in itertools.combinations(range(4), 2):
+            symbolic, hard = (self.folder / f"{kind}{first}{second}" for kind in ["symbolic", "hard"])
+            symbolic.symlink_to(files[first])
+            hard.hardlink_to(files[first])
+            for alias in [files[first], f"{files[first].parent}/./{files[first].name}", symbolic, hard]:
+                _, *outputs, report_path = files[:second] + [alias] + files[second + 1 :]
+                with self.subTest(first=first, second=second, alias=alias), open(report_path, "ab") as report:
+                    self.assert_refused("same file", outputs=outputs, stdout=report)
+
+    @unittest.skipUnless(HAS_FULL_DEVICE, "it needs a device that's always full")
+    def test_a_full_disk_is_reported(self):
+        # A short output only fails when it's closed, and a long one before that.
+        for size in [100, len(SPEECH)]:
+            write_wav(self.recording, SPEECH[:size])
+            for outputs in [["/dev/full", self.activity], [self.stimulus, "/dev/full"]]:
+                done = self.call(outputs=outputs)
+                self.assertEqual((done.returncode, done.stdout), (1, b""))
+                self.assertIn(b"/dev/full", done.stderr)
+
+    @unittest.skipUnless(HAS_FULL_DEVICE, "it needs a device that's always full")
+    def test_a_report_that_cannot_be_written_is_an_error(self):
+        with open("/dev/full", "w") as full:
+            done = self.call(stdout=full)
+        self.assertEqual(done.returncode, 1)
+        self.assertIn(b"standard output", done.stderr)
 
     def test_a_table_that_does_not_fit_leaves_no_mismatched_pair(self):
         self.assertEqual([len(held) for held in self.make_pair()], [64_044, 229_444])
         before = self.listing()
-        done = self.call(self.stimulus, self.activity, options=["--keep", "2"], preexec_fn=limit_files(102_400))
+        done = self.call("--keep 2", preexec_fn=limit_files(102_400))
         self.assertEqual((done.returncode, done.stdout), (1, b""))
         self.assert_no_mismatch(before)
 
     def test_a_piped_standard_output_is_refused_as_an_output(self):
         for outputs in [(self.stimulus, "/dev/stdout"), ("/dev/stdout", self.activity)]:
             with self.subTest(outputs=outputs):
-                self.assertIn(b"same file", self.assert_refused(*outputs))
+                self.assert_refused("same file", outputs=outputs)
 
     def test_one_pipe_is_refused_as_both_outputs(self):
         reader, writer = os.pipe()
@@ -107,28 +103,27 @@ class SampleSpeechTest(CallerTest):
             os.close(reader)
             with open(writer, "wb"):
                 os.set_inheritable(writer, True)
-                self.assert_refused(f"/dev/fd/{writer}", f"/dev/fd/{writer}")
+                self.assert_refused("same file", outputs=[f"/dev/fd/{writer}"] * 2)
             self.assertEqual(int(counter.stdout.read()), 0)
 
     def test_the_recording_and_the_report_may_each_have_a_pipe(self):
         usual = self.make_pair()
         self.start_again()
-        contents, self.recording = self.recording.read_bytes(), "/dev/stdin"
-        done = self.call(self.stimulus, self.activity, input=contents)
-        self.assertEqual((done.returncode, done.stdout), (0, USUAL_REPORT))
-        self.assertTrue([self.stimulus.read_bytes(), self.activity.read_bytes()] == usual)
+        report = self.assert_succeeds(recording="/dev/stdin", input=self.recording.read_bytes())
+        self.assertEqual(report, USUAL_REPORT)
+        self.assertTrue(self.read_pair() == usual)
 
     def test_the_null_device_may_take_both_outputs_and_the_report(self):
-        self.assertEqual(self.call("/dev/null", "/dev/null", stdout=subprocess.DEVNULL).returncode, 0)
+        for report in [subprocess.PIPE, subprocess.DEVNULL]:
+            self.assert_succeeds(outputs=["/dev/null", "/dev/null"], stdout=report)
 
     def test_one_reader_may_take_two_named_pipes_in_turn(self):
         usual = self.make_pair()
         self.start_again()
         os.mkfifo(self.stimulus)
         os.mkfifo(self.activity)
-        command = ["dist/make_stimulus", self.recording, self.stimulus, self.activity]
-        with subprocess.Popen(["timeout", "60", *command], stdout=subprocess.PIPE) as caller:
-            for pipe, expected in zip([self.stimulus, self.activity], usual):
+        with subprocess.Popen(["timeout", "60", *self.command()], stdout=subprocess.PIPE) as caller:
+            for pipe, expected in zip(self.outputs, usual):
                 self.assertTrue(subprocess.check_output(["cat", pipe], timeout=60) == expected)
             self.assertEqual((caller.stdout.read(), caller.wait()), (USUAL_REPORT, 0))
 
@@ -136,7 +131,7 @@ class SampleSpeechTest(CallerTest):
         usual = self.make_pair()
         self.start_again()
         os.mkfifo(self.stimulus)
-        command = ["dist/make_stimulus", self.stimulus, self.stimulus, self.activity]
+        command = self.command(recording=self.stimulus)
         with subprocess.Popen(["timeout", "60", *command], stdout=subprocess.PIPE) as caller:
             subprocess.run(["cp", self.recording, self.stimulus], timeout=60)
 
@@ -151,12 +146,11 @@ class SampleSpeechTest(CallerTest):
         usual = self.make_pair()
         self.start_again()
         self.stimulus.symlink_to("real.wav")
-        done = self.call(self.stimulus, self.activity)
-        self.assertEqual((done.returncode, done.stdout), (0, USUAL_REPORT))
+        self.assertEqual(self.assert_succeeds(), USUAL_REPORT)
         self.assertTrue(self.listing() == {"out.wav": "real.wav", "real.wav": usual[0], "out.csv": usual[1]})
 
 
-class EveryKindTest(CallerTest):
+class EveryKindTest(OutputTest):
     # This is so short that a pipe holds a whole output until it's read.
     samples = SPEECH[3000:3250]
 
@@ -213,14 +207,14 @@ class EveryKindTest(CallerTest):
 
     def prepare_pair(self, kinds):
         self.start_again()
-        return zip(*map(self.prepare, kinds, [self.stimulus, self.activity]))
+        return zip(*map(self.prepare, kinds, self.outputs))
 
     def test_outputs_that_work_get_just_what_they_should(self):
         expected = self.make_pair()
         for kinds in itertools.product(WORKING, repeat=2):
             with self.subTest(kinds=kinds):
                 outputs, readers = self.prepare_pair(kinds)
-                self.assertEqual(self.call(*outputs).returncode, 0)
+                self.assert_succeeds(outputs=outputs)
                 for read, wanted in zip(readers, expected):
                     self.assertTrue(read is None or read() == wanted)
 
@@ -228,7 +222,7 @@ class EveryKindTest(CallerTest):
         for working, bad, order in itertools.product(WORKING, UNOPENABLE, [1, -1]):
             with self.subTest(kinds=(kinds := [working, bad][::order])):
                 outputs, readers = self.prepare_pair(kinds)
-                self.assert_refused(*outputs)
+                self.assert_refused(f"{outputs[kinds.index(bad)]}: ", outputs=outputs)
                 if "pipe" in working:
                     self.assertFalse(readers[kinds.index(working)]())
 
@@ -237,11 +231,11 @@ class EveryKindTest(CallerTest):
             with self.subTest(kind=kind, order=order):
                 (path, alias), _ = self.prepare_pair([kind, "new file"])
                 alias.symlink_to(path)
-                self.assert_refused(path, path)
-                self.assert_refused(*[path, alias][::order])
+                self.assert_refused("same file", outputs=[path, path])
+                self.assert_refused("same file", outputs=[path, alias][::order])
 
     def test_the_stimulus_the_table_and_the_report_each_arrive_alone_or_not_at_all(self):
-        expected = [*self.make_pair(), self.call(self.stimulus, self.activity).stdout]
+        expected = [*self.make_pair(), self.assert_succeeds()]
         for kind, is_linked in itertools.product(["old file", "named pipe", "pipe"], [False, True]):
             # Each of the three goes to any of three destinations.
             for choice in itertools.product(range(3), repeat=3):
@@ -252,29 +246,29 @@ class EveryKindTest(CallerTest):
                     if is_linked:
                         self.stimulus.symlink_to(outputs[0])
                         self.activity.symlink_to(outputs[1])
-                        outputs = [self.stimulus, self.activity]
+                        outputs = self.outputs
 
                     with open(os.open(report_path, os.O_WRONLY), "wb") as report:
                         if len(set(choice)) < 3:
-                            self.assertIn(b"same file", self.assert_refused(*outputs, stdout=report))
+                            self.assert_refused("same file", outputs=outputs, stdout=report)
                             self.assertFalse("pipe" in kind and any(read() for read in readers))
                         else:
                             if "file" in kind:
                                 report.truncate()
-                            self.assertEqual(self.call(*outputs, stdout=report).returncode, 0)
+                            self.assert_succeeds(outputs=outputs, stdout=report)
                             self.assertTrue([readers[at]() for at in choice] == expected)
 
     def test_a_terminal_may_take_both_outputs_and_the_report(self):
         _, terminal = (self.enterContext(open(end, "wb")) for end in os.openpty())
         path = os.ttyname(terminal.fileno())
-        self.assertEqual(self.call(path, path, stdout=terminal).returncode, 0)
+        self.assert_succeeds(outputs=[path, path], stdout=terminal)
 
     def test_no_mismatch_is_left_if_either_output_cannot_be_written(self):
         for working, bad, order in itertools.product(WORKING, UNWRITABLE, [1, -1]):
             with self.subTest(kinds=(kinds := [working, bad][::order])):
                 outputs, _ = self.prepare_pair(kinds)
                 before = self.listing()
-                done = self.call(*outputs)
+                done = self.call(outputs=outputs)
                 self.assertEqual((done.returncode, done.stdout), (1, b""))
                 self.assert_no_mismatch(before)
 
@@ -285,7 +279,7 @@ class EveryKindTest(CallerTest):
             with self.subTest(limit=limit, kinds=kinds):
                 outputs, _ = self.prepare_pair(kinds)
                 before = self.listing()
-                done = self.call(*outputs, preexec_fn=limit_files(*limit))
+                done = self.call(outputs=outputs, preexec_fn=limit_files(*limit))
                 self.assertEqual((done.returncode, done.stdout), (1, b""))
                 self.assert_no_mismatch(before)
 
@@ -295,7 +289,7 @@ class EveryKindTest(CallerTest):
         path, reader = self.new_pipe()
         with open(path, "wb") as report:
             reader.close()
-            self.assertEqual(self.call(*outputs, stdout=report).returncode, 1)
+            self.assertEqual(self.call(outputs=outputs, stdout=report).returncode, 1)
         self.assertTrue([read() for read in readers] == expected)
 
     # A file that's opened takes the number of a standard stream that's closed.
@@ -304,11 +298,11 @@ class EveryKindTest(CallerTest):
             with self.subTest(stream=stream, table=table):
                 outputs, _ = self.prepare_pair(["old file", table])
                 before = self.listing()
-                self.assertEqual(self.call(*outputs, preexec_fn=lambda: os.close(stream)).returncode, 1)
+                self.assertEqual(self.call(outputs=outputs, preexec_fn=lambda: os.close(stream)).returncode, 1)
                 self.assert_no_mismatch(before)
 
         outputs, readers = self.prepare_pair(["old file", "old file"])
-        self.assertEqual(self.call(*outputs, preexec_fn=lambda: os.close(1)).returncode, 1)
+        self.assertEqual(self.call(outputs=outputs, preexec_fn=lambda: os.close(1)).returncode, 1)
         self.assertFalse(any(b"level" in read() for read in readers))
 
 
