@@ -14,7 +14,9 @@ python3 -B hosts/c/test_header.py
 
 compile make_stimulus
 compile call_library
-python3 -B hosts/c/test_make_stimulus.py
+python3 -B hosts/c/test_options.py
+python3 -B hosts/c/test_stimuli.py
+python3 -B hosts/c/test_recordings.py
 python3 -B hosts/c/test_outputs.py
 python3 -B hosts/c/test_holes.py
 python3 -B hosts/c/test_places.py
