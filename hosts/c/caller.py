@@ -10,6 +10,8 @@ import wave
 
 from sample_speech import SPEECH, write_wav
 
+PROGRAM = pathlib.Path(os.environ["BUILD"], "make_stimulus")
+
 
 class CallerTest(unittest.TestCase):
     """Gives each test a recording of `samples`, and an empty folder for the stimulus and the activity table."""
@@ -29,7 +31,7 @@ class CallerTest(unittest.TestCase):
         self.outputs = self.stimulus, self.activity = self.folder / "out.wav", self.folder / "out.csv"
 
     def command(self, options="", outputs=None, recording=None):
-        return ["dist/make_stimulus", *options.split(), recording or self.recording, *(outputs or self.outputs)]
+        return [PROGRAM, *options.split(), recording or self.recording, *(outputs or self.outputs)]
 
     def call(self, options="", outputs=None, recording=None, **how):
         """Runs the caller. Any other arguments are for subprocess.run."""

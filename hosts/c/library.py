@@ -1,7 +1,11 @@
 """Calls the built library for the tests, through call_library.c. A condition is a dictionary like DEFAULTS."""
 import array
 import hashlib
+import os
+import pathlib
 import subprocess
+
+PROGRAM = pathlib.Path(os.environ["BUILD"], "call_library")
 
 # What the caller's usage text promises when no option is given.
 DEFAULTS = dict(
@@ -20,7 +24,7 @@ USUAL_HASHES = dict(noise="76c398be4fc9cb95", tone="4d9325f9ae2de364")
 
 def _run(recording, condition):
     assert condition.keys() == DEFAULTS.keys(), "a setting is missing or misspelled"
-    command = ["dist/call_library", *(f"{name}={value}" for name, value in condition.items())]
+    command = [PROGRAM, *(f"{name}={value}" for name, value in condition.items())]
     floats = array.array("f", (sample / 32767 for sample in recording))
     done = subprocess.run(command, input=floats.tobytes(), capture_output=True, check=True)
     return [[float(word) for word in line.split()] for line in done.stdout.splitlines()]

@@ -1,9 +1,10 @@
 """Reads the library's generated header."""
+import os
 import pathlib
 import re
 import unittest
 
-HEADER = pathlib.Path("dist/c/vocoder.h").read_text()
+HEADER = pathlib.Path(os.environ["BUILD"], "vocoder.h").read_text()
 
 
 class HeaderTest(unittest.TestCase):

@@ -5,6 +5,7 @@ import subprocess
 import unittest
 
 README = pathlib.Path("README.md").read_text()
+COMMANDS = re.findall(r"```sh\n(.*?)```\nThat prints `(.*?)`", README, re.DOTALL)
 
 
 def run(script, text=""):
@@ -17,10 +18,14 @@ def run_c(source):
 
 
 class ReadmeTest(unittest.TestCase):
+    @classmethod
+    def setUpClass(cls):
+        # The first example builds what the others use.
+        run(COMMANDS[0][0])
+
     def test_each_command_prints_what_is_promised(self):
-        examples = re.findall(r"```sh\n(.*?)```\nThat prints `(.*?)`", README, re.DOTALL)
-        self.assertEqual(len(examples), 3)
-        for script, report in examples:
+        self.assertEqual(len(COMMANDS), 3)
+        for script, report in COMMANDS:
             self.assertEqual(run(script).splitlines()[-1], report)
 
     def test_the_c_program_runs_with_and_without_a_map(self):
