@@ -47,7 +47,7 @@ class CallerTest(unittest.TestCase):
     def assert_refused(self, message, options="", outputs=None, code=1, **how):
         """Checks that a run gives this message and no report, and makes or changes no file.
 
-        Unless `outputs` are given, it's run over an old pair.
+        Unless `outputs` are given, it's run over an old pair. Returns all that it wrote to standard error.
         """
         if not outputs:
             self.stimulus.write_text("old stimulus")
@@ -59,6 +59,7 @@ class CallerTest(unittest.TestCase):
         self.assertIn(b"usage:" if code == 2 else b"make_stimulus: ", done.stderr)
         self.assertIn(message.encode(), done.stderr)
         self.assertTrue((self.recording.read_bytes(), self.listing()) == before, "a file was made or changed")
+        return done.stderr
 
     def make(self, options="", **how):
         """Returns the samples of a new stimulus."""

@@ -72,6 +72,9 @@ class GoodOptionTest(CallerTest):
         for pre_emphasis in [0, 0.95, 1]:
             self.assert_condition(f"--pre-emphasis {pre_emphasis}", pre_emphasis=pre_emphasis)
 
+    def test_an_endless_smear_is_none(self):
+        self.assertTrue(self.make_pair("--smear inf") == self.make_pair())
+
     def test_options_work_together(self):
         self.assert_condition(
             "--seed 7 --tones --smear 12 --disable 4 --frame 300 --keep 2 --high 3500 --low 250 --bands 9 --spacing erb",
@@ -148,6 +151,27 @@ class BadOptionTest(CallerTest):
             self.assert_refused("the pre-emphasis must be a number from 0 to 1", f"--pre-emphasis {text}")
         for option in ["--pre-emphasis much", "--pre-emphasis=", "--pre-emphasis 0,95", "--pre-emphasis 0.95x"]:
             self.assert_refused("usage:", option, code=2)
+
+
+class TwoFaultsTest(CallerTest):
+    def assert_refused_for(self, first, second, options, outputs, **how):
+        self.assertNotIn(second.encode(), self.assert_refused(first, options, outputs, **how))
+
+    def test_bad_usage_is_named_ahead_of_a_missing_recording(self):
+        missing = self.folder / "missing.wav"
+        self.assert_refused_for("usage:", "missing.wav", "--keep x", self.outputs, recording=missing, code=2)
+
+    def test_a_shared_file_is_named_ahead_of_a_bad_recording(self):
+        self.recording.write_bytes(b"junk")
+        self.assert_refused_for("are the same file", "not a whole mono", "", [self.recording, self.activity])
+
+    def test_a_bad_recording_is_named_ahead_of_a_bad_place(self):
+        self.recording.write_bytes(b"junk")
+        self.assert_refused_for("not a whole mono", "channel 15", "--shift 1", self.outputs)
+
+    def test_a_bad_place_is_named_ahead_of_an_output_that_cannot_be_opened(self):
+        outputs = [self.stimulus, self.folder / "missing" / "out.csv"]
+        self.assert_refused_for("channel 15's place", "out.csv", "--shift 1", outputs)
 
 
 if __name__ == "__main__":

@@ -142,6 +142,14 @@ class SampleSpeechTest(OutputTest):
             self.assertTrue(subprocess.check_output(["cat", self.stimulus], timeout=60) == usual[0])
             self.assertEqual((caller.stdout.read(), caller.wait()), (USUAL_REPORT, 0))
 
+    def test_an_old_pair_keeps_its_permissions(self):
+        usual = self.make_pair()
+        self.stimulus.chmod(0o600)
+        self.activity.chmod(0o640)
+        for new, old in zip(self.make_pair("--keep 2"), usual):
+            self.assertTrue(new != old)
+        self.assertEqual([path.stat().st_mode & 0o777 for path in self.outputs], [0o600, 0o640])
+
     def test_a_stimulus_is_written_through_a_symbolic_link(self):
         usual = self.make_pair()
         self.start_again()

@@ -137,6 +137,16 @@ class AfterTheSamplesTest(CallerTest):
             self.recording.write_bytes(whole + tail)
             self.assert_refused("not a whole mono")
 
+    def test_a_chunk_whose_name_begins_with_tag_is_a_version_1_tag(self):
+        whole, usual = self.recording.read_bytes(), self.make_pair()
+        for tail in [chunk(b"TAGS", bytes(120)), chunk(b"TAPS", bytes(4))]:
+            self.recording.write_bytes(whole + tail)
+            self.assertTrue(self.make_pair() == usual)
+
+        self.start_again()
+        self.recording.write_bytes(whole + chunk(b"TAGS", bytes(4)))
+        self.assert_refused("not a whole mono", outputs=self.outputs)
+
     def test_whatever_follows_the_samples_covers_exactly_its_own_length(self):
         write_wav(self.recording, SPEECH[3000:3200])
         whole, expected = self.recording.read_bytes(), self.make("--bands 1")

@@ -9,6 +9,10 @@ from caller import CallerTest
 from sample_speech import SPEECH, level_of, rms, write_wav
 
 
+def hash_of_pair(pair):
+    return hashlib.sha256(b"".join(pair)).hexdigest()[:16]
+
+
 class LevelTest(CallerTest):
     def assert_same_level(self, stimulus, recording):
         self.assertEqual(len(stimulus), len(recording))
@@ -44,6 +48,13 @@ class LevelTest(CallerTest):
             with self.subTest(size=size, offset=offset):
                 write_wav(self.recording, array.array("h", [offset]) * size)
                 self.assertTrue(self.make() == array.array("h", [0]) * size)
+
+    def test_an_empty_recording_gives_files_with_only_their_headers(self):
+        write_wav(self.recording, SPEECH[:0])
+        self.assertEqual(self.assert_succeeds(), b"level -inf dB, gain 0.0 dB, peak 0.000\n")
+        stimulus, table = self.read_pair()
+        self.assertEqual((len(stimulus), stimulus), (44, self.recording.read_bytes()))
+        self.assertEqual(table, b"frame,band,center_hz,envelope,enabled,kept,drive,played_hz\n")
 
     def test_an_offset_does_not_raise_quiet_speech(self):
         for offset in [0, 983]:
@@ -95,8 +106,17 @@ class RepeatTest(CallerTest):
             ("--seed 7 --tones", "80fe6acf85c89c7a"),
             ("--seed 7 --bands 22 --keep 4 --pre-emphasis 0.95", "71ba15bdbd24dcee"),
         ]:
-            both = b"".join(self.make_pair(options))
-            self.assertEqual(hashlib.sha256(both).hexdigest()[:16], expected, options)
+            self.assertEqual(hash_of_pair(self.make_pair(options)), expected, options)
+
+    def test_one_sample_past_a_whole_frame_gets_a_frame_of_its_own(self):
+        for size, frames, peak, expected in [
+            (4480, 35, 0.261, "93d7ea8543326fb2"),
+            (4481, 36, 0.260, "e2c98e1f6c3c3c27"),
+        ]:
+            write_wav(self.recording, SPEECH[:size])
+            report = self.assert_succeeds("--seed 7").decode()
+            self.assertEqual(report, f"level -25.3 dB, gain 0.3 dB, peak {peak:.3f}\n")
+            self.assertEqual((len(self.read_frames()), hash_of_pair(self.read_pair())), (frames, expected))
 
 
 if __name__ == "__main__":
