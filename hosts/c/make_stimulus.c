@@ -1,13 +1,13 @@
 // A small caller, which turns a WAV file into a stimulus and a table of channel activity.
+#include "failure.h"
+#include "outputs.h"
+#include "paths.h"
+#include "table.h"
 #include "vocoder.h"
 #include "wav.h"
 
-#include <errno.h>
-#include <fcntl.h>
 #include <getopt.h>
 #include <signal.h>
-#include <sys/stat.h>
-#include <unistd.h>
 
 static const char usage[] =
     "usage: make_stimulus [OPTIONS] RECORDING.wav STIMULUS.wav ACTIVITY.csv\n"
@@ -26,63 +26,9 @@ static const char usage[] =
     "  --tones          plays tones in place of noise\n"
     "  --seed N         chooses the noise, or the tones' phases (0)\n";
 
-typedef struct {
-  const char *path;
-  FILE *file;
-  bool is_new, is_emptied;  // What this run has done to an ordinary file.
-} Output;
-
-// The pair that's being written. It's global so that any failure can discard it.
-enum { STIMULUS, ACTIVITY, OUTPUT_COUNT };
-static Output outputs[OUTPUT_COUNT];
-
-// If the path is a symbolic link, this keeps it and removes what it leads to.
-static bool remove_file(const char *path) {
-  struct stat found;
-  if (lstat(path, &found)) return false;
-  if (!S_ISLNK(found.st_mode)) return !unlink(path);
-
-  char *target = realpath(path, NULL);
-  bool is_removed = target && !unlink(target);
-  free(target);
-  return is_removed;
-}
-
-// Removes each file that this run made, and empties any other whose old contents are lost. Call it
-// before printing an error, since an output takes standard error's number if that was closed.
-static void discard_outputs(void) {
-  for (Output *output = outputs; output < outputs + OUTPUT_COUNT; output++) {
-    if (output->file) fclose(output->file);
-  }
-  for (Output *output = outputs; output < outputs + OUTPUT_COUNT; output++) {
-    bool is_left = output->is_emptied && truncate(output->path, 0);
-    if (output->is_new) is_left = !remove_file(output->path);
-    if (is_left) fprintf(stderr, "make_stimulus: %s: it's unfinished, and couldn't be discarded\n", output->path);
-  }
-}
-
-static _Noreturn void stop(const char *subject, const char *reason) {
-  discard_outputs();
-  fprintf(stderr, "make_stimulus: %s: %s\n", subject, reason);
-  exit(1);
-}
-
 static _Noreturn void stop_with_usage(void) {
   fputs(usage, stderr);
   exit(2);
-}
-
-static _Noreturn void stop_refused(vocoder_Problem problem) {
-  vocoder_Text reason = vocoder_explain(&problem);
-  fprintf(stderr, "make_stimulus: refused: %.*s\n", (int)reason.size, reason.data);
-  vocoder_drop_Text(&reason);
-  exit(1);
-}
-
-static void *allocate(size_t count, size_t item_size) {
-  void *items = calloc(count + 1, item_size);
-  if (!items) stop("memory", strerror(errno));
-  return items;
 }
 
 static uint64_t parse_whole(const char *text, uint64_t limit) {
@@ -114,14 +60,14 @@ static size_t count_items(const char *list) {
 static void parse_edges(const char *text, vocoder_F64List *edges) {
   free(edges->data);
   edges->size = count_items(text);
-  edges->data = allocate(edges->size, sizeof *edges->data);
+  edges->data = allocate_or_stop(edges->size, sizeof *edges->data);
   for (size_t at = 0; at < edges->size; at++) edges->data[at] = next_real(&text, at + 1 < edges->size ? ',' : '\0');
 }
 
 static void parse_places(const char *text, vocoder_PlaceList *places) {
   free(places->data);
   places->size = count_items(text);
-  places->data = allocate(places->size, sizeof *places->data);
+  places->data = allocate_or_stop(places->size, sizeof *places->data);
   for (size_t at = 0; at < places->size; at++) {
     places->data[at].low_hz = next_real(&text, ':');
     places->data[at].high_hz = next_real(&text, at + 1 < places->size ? ',' : '\0');
@@ -154,7 +100,7 @@ static vocoder_Settings parse_options(int argc, char **argv) {
       .layout = {.low_hz = 100, .high_hz = 7000, .band_count = 16, .spacing = vocoder_Spacing_greenwood},
       .frame_size = DEFAULT_FRAME_SIZE,
       .keep = 8,
-      .disabled = {.data = allocate(argc, sizeof(int64_t))},
+      .disabled = {.data = allocate_or_stop(argc, sizeof(int64_t))},
       .carrier = vocoder_Carrier_noise,
   };
 
@@ -187,88 +133,56 @@ static vocoder_Settings parse_options(int argc, char **argv) {
   return settings;
 }
 
+static _Noreturn void stop_refused(vocoder_Problem problem) {
+  vocoder_Text text = vocoder_explain(&problem);
+  char reason[text.size + 1];  // The library's text has no zero at its end.
+  snprintf(reason, sizeof reason, "%.*s", (int)text.size, text.data);
+  vocoder_drop_Text(&text);
+  stop((Failure){.subject = "refused", .reason = reason});
+}
+
+static Sound read_recording(const char *path) {
+  FILE *file = fopen(path, "rb");
+  if (!file) stop(system_failure(path));
+
+  Sound recording;
+  if (!read_wav(file, &recording)) stop((Failure){.subject = path, .reason = "not a whole mono 16-bit PCM WAV file"});
+  if (!close_file(file)) stop(system_failure(path));
+  return recording;
+}
+
+// Returns the bands and the places, with room for the activity.
+static Table new_table(const vocoder_Settings *settings, size_t sample_count) {
+  vocoder_BandListOrProblem bands = vocoder_list_bands(&settings->layout);
+  if (bands.kind == vocoder_BandListOrProblem_failed) stop_refused(bands.failed);
+  vocoder_BandListOrProblem places = vocoder_list_places(&settings->layout, &settings->placement);
+  if (places.kind == vocoder_BandListOrProblem_failed) stop_refused(places.failed);
+  vocoder_IntOrProblem frames = vocoder_frame_count(sample_count, settings->frame_size);
+  if (frames.kind == vocoder_IntOrProblem_failed) stop_refused(frames.failed);
+
+  size_t count = frames.ok * bands.ok.size;
+  return (Table){
+      .activity = {allocate_or_stop(count, sizeof(vocoder_Channel)), count}, .bands = bands.ok, .places = places.ok};
+}
+
+static void free_table(Table *table) {
+  free(table->activity.data);
+  vocoder_drop_BandList(&table->bands);
+  vocoder_drop_BandList(&table->places);
+}
+
 // The library matches floats. Rounding them to 16 bits shifts the level of a very quiet stimulus.
 static void check_written_level(Sound stimulus, double level) {
   const double allowed_shift_db = 0.1;
   double wanted = level * level * stimulus.size;
   if (wanted > 0 && fabs(10 * log10(written_energy(stimulus) / wanted)) > allowed_shift_db) {
-    stop("refused", "the recording is too quiet for 16-bit samples to match its level");
+    stop((Failure){.subject = "refused", .reason = "the recording is too quiet for 16-bit samples to match its level"});
   }
 }
 
-// Stops if an output would overwrite the recording, or share a file or a pipe with another output, by
-// any name. The report goes to standard output, so that counts too. A character device, such as a
-// terminal or /dev/null, may be shared. So may the recording's pipe, which is read to its end first.
-static void check_files_differ(const char *recording, const char *stimulus, const char *activity) {
-  const char *paths[] = {"standard output", recording, stimulus, activity};
-  enum { RECORDING = 1, COUNT = sizeof paths / sizeof *paths };
-  struct stat files[COUNT];
-  bool is_file[COUNT];
-  for (int at = 0; at < COUNT; at++) {
-    bool exists = !(at == 0 ? fstat(STDOUT_FILENO, &files[at]) : stat(paths[at], &files[at]));
-    is_file[at] = exists && (at == RECORDING ? S_ISREG(files[at].st_mode) : !S_ISCHR(files[at].st_mode));
-    for (int earlier = 0; earlier < at && is_file[at]; earlier++) {
-      if (is_file[earlier] && files[earlier].st_dev == files[at].st_dev && files[earlier].st_ino == files[at].st_ino) {
-        discard_outputs();
-        fprintf(stderr, "make_stimulus: %s and %s are the same file\n", paths[earlier], paths[at]);
-        exit(1);
-      }
-    }
-  }
-}
-
-static void close_file(FILE *file, const char *path) {
-  bool has_failed = ferror(file);
-  if (fclose(file) || has_failed) stop(path, strerror(errno));
-}
-
-// Returns an output's file, and opens it if that's still to do. That leaves its contents as they are.
-static FILE *open_output(Output *output) {
-  if (output->file) return output->file;
-
-  bool is_missing = access(output->path, F_OK) && errno == ENOENT;
-  int descriptor = open(output->path, O_WRONLY | O_CREAT, 0666);
-  output->is_new = descriptor >= 0 && is_missing;
-  if (descriptor < 0 || !(output->file = fdopen(descriptor, "wb"))) stop(output->path, strerror(errno));
-  return output->file;
-}
-
-// Stops unless an output can be opened. A pipe is left until its turn, since opening it waits for a
-// reader, who may be waiting for the output before it to end.
-static void reserve_output(Output *output, const char *path) {
-  struct stat found;
-  output->path = path;
-  if (stat(path, &found) || !S_ISFIFO(found.st_mode)) {
-    open_output(output);
-  } else if (access(path, W_OK)) {
-    stop(path, strerror(errno));
-  }
-}
-
-static void empty_output(Output *output) {
-  struct stat found;
-  if (!output->file) return;
-  if (fstat(fileno(output->file), &found)) stop(output->path, strerror(errno));
-  if (!S_ISREG(found.st_mode)) return;
-  if (ftruncate(fileno(output->file), 0)) stop(output->path, strerror(errno));
-  output->is_emptied = true;
-}
-
-static void close_output(Output *output) {
-  FILE *file = output->file;
-  output->file = NULL;
-  close_file(file, output->path);
-}
-
-static void write_activity(FILE *file, vocoder_MutableChannelSlice activity, vocoder_BandList bands,
-                           vocoder_BandList places) {
-  fputs("frame,band,center_hz,envelope,enabled,kept,drive,played_hz\n", file);
-  for (size_t at = 0; at < activity.size; at++) {
-    vocoder_Channel channel = activity.data[at];
-    size_t band = at % bands.size;
-    fprintf(file, "%zu,%zu,%.1f,%.17g,%d,%d,%.17g,%.1f\n", at / bands.size, band, bands.data[band].center_hz,
-            channel.envelope, channel.is_enabled, channel.is_kept, channel.drive, places.data[band].center_hz);
-  }
+static void print_report(vocoder_Report report) {
+  printf("level %.1f dB, gain %.1f dB, peak %.3f\n", 20 * log10(report.level), 20 * log10(report.gain), report.peak);
+  if (!close_file(stdout)) stop(system_failure("standard output"));
 }
 
 int main(int argc, char **argv) {
@@ -278,58 +192,28 @@ int main(int argc, char **argv) {
 
   vocoder_Settings settings = parse_options(argc, argv);
   if (argc - optind != 3) stop_with_usage();
-  const char *recording_path = argv[optind], *stimulus_path = argv[optind + 1], *activity_path = argv[optind + 2];
-  check_files_differ(recording_path, stimulus_path, activity_path);
+  Paths paths = {.recording = argv[optind], .stimulus = argv[optind + 1], .table = argv[optind + 2]};
+  Failure failure;
+  if (!check_files_differ(paths, &failure)) stop(failure);
 
-  Sound recording;
-  FILE *file = fopen(recording_path, "rb");
-  if (!file) stop(recording_path, strerror(errno));
-  if (!read_wav(file, &recording)) stop(recording_path, "not a whole mono 16-bit PCM WAV file");
-  close_file(file, recording_path);
+  Sound recording = read_recording(paths.recording);
   settings.layout.sample_rate_hz = recording.rate;
   if (settings.frame_size == DEFAULT_FRAME_SIZE) settings.frame_size = lround(recording.rate * 0.008);
 
-  vocoder_BandListOrProblem bands = vocoder_list_bands(&settings.layout);
-  if (bands.kind == vocoder_BandListOrProblem_failed) stop_refused(bands.failed);
-  vocoder_BandListOrProblem places = vocoder_list_places(&settings.layout, &settings.placement);
-  if (places.kind == vocoder_BandListOrProblem_failed) stop_refused(places.failed);
-  vocoder_IntOrProblem frames = vocoder_frame_count(recording.size, settings.frame_size);
-  if (frames.kind == vocoder_IntOrProblem_failed) stop_refused(frames.failed);
-
-  size_t channel_count = frames.ok * bands.ok.size;
-  vocoder_MutableChannelSlice activity = {allocate(channel_count, sizeof(vocoder_Channel)), channel_count};
-  Sound stimulus = {recording.rate, allocate(recording.size, sizeof(float)), recording.size};
+  Table table = new_table(&settings, recording.size);
+  Sound stimulus = {recording.rate, allocate_or_stop(recording.size, sizeof(float)), recording.size};
   vocoder_ReportOrProblem report =
       vocoder_vocode((vocoder_F32Slice){recording.samples, recording.size}, &settings,
-                     (vocoder_MutableF32Slice){stimulus.samples, stimulus.size}, activity);
+                     (vocoder_MutableF32Slice){stimulus.samples, stimulus.size}, table.activity);
   if (report.kind == vocoder_ReportOrProblem_failed) stop_refused(report.failed);
   check_written_level(stimulus, report.ok.level);
 
-  // The output files are opened only now, so that a refusal leaves them untouched too.
-  reserve_output(&outputs[STIMULUS], stimulus_path);
-  reserve_output(&outputs[ACTIVITY], activity_path);
+  // Only this call touches the outputs. So a refusal above leaves them alone, and the pair stays even if
+  // the report can't be printed.
+  if (!write_pair(paths, stimulus, table, &failure)) stop(failure);
+  print_report(report.ok);
 
-  // If an output is a new file, it's only now that the other's path can be seen to lead to it.
-  check_files_differ(recording_path, stimulus_path, activity_path);
-
-  // Both are emptied before either is written, so even a run that's killed mixes no old with new.
-  file = open_output(&outputs[STIMULUS]);
-  empty_output(&outputs[STIMULUS]);
-  empty_output(&outputs[ACTIVITY]);
-  write_wav(file, stimulus);
-  close_output(&outputs[STIMULUS]);
-  write_activity(open_output(&outputs[ACTIVITY]), activity, bands.ok, places.ok);
-  close_output(&outputs[ACTIVITY]);
-
-  // The pair is whole, so it stays even if the report can't be printed.
-  memset(outputs, 0, sizeof outputs);
-  printf("level %.1f dB, gain %.1f dB, peak %.3f\n", 20 * log10(report.ok.level), 20 * log10(report.ok.gain),
-         report.ok.peak);
-  close_file(stdout, "standard output");
-
-  vocoder_drop_BandList(&bands.ok);
-  vocoder_drop_BandList(&places.ok);
-  free(activity.data);
+  free_table(&table);
   free(stimulus.samples);
   free(recording.samples);
   free(settings.disabled.data);
