@@ -1,137 +1,13 @@
 // A small caller, which turns a WAV file into a stimulus and a table of channel activity.
 #include "failure.h"
+#include "options.h"
 #include "outputs.h"
 #include "paths.h"
 #include "table.h"
 #include "vocoder.h"
 #include "wav.h"
 
-#include <getopt.h>
 #include <signal.h>
-
-static const char usage[] =
-    "usage: make_stimulus [OPTIONS] RECORDING.wav STIMULUS.wav ACTIVITY.csv\n"
-    "  --spacing NAME   greenwood (the default), erb, logarithmic or linear\n"
-    "  --bands N        how many bands there are (16)\n"
-    "  --low HZ         where the lowest band begins (100)\n"
-    "  --high HZ        where the highest band ends (7000)\n"
-    "  --edges LIST     the bands' edges in Hz, as in 250,500,1000, in place of those three\n"
-    "  --places LIST    where each channel plays in Hz, as in 400:800,900:1500 (in its band)\n"
-    "  --shift MM       moves the places up the cochlea, or down if it's negative (0)\n"
-    "  --pre-emphasis K feeds the bands x[n] - K * x[n - 1], for a K from 0 to 1 (0)\n"
-    "  --keep N         the most channels that a frame keeps (8)\n"
-    "  --frame N        the samples in a frame (8 ms of them)\n"
-    "  --disable BAND   silences a band, where 0 is the lowest; may be repeated\n"
-    "  --smear DB       spreads each channel, falling by DB a band (no smearing)\n"
-    "  --tones          plays tones in place of noise\n"
-    "  --seed N         chooses the noise, or the tones' phases (0)\n";
-
-static _Noreturn void stop_with_usage(void) {
-  fputs(usage, stderr);
-  exit(2);
-}
-
-static uint64_t parse_whole(const char *text, uint64_t limit) {
-  char *end;
-  errno = 0;
-  uint64_t number = strtoull(text, &end, 10);
-  if (*text < '0' || *text > '9' || *end || errno || number > limit) stop_with_usage();
-  return number;
-}
-
-// Reads a number that has to be followed by `ending`, and moves *text past them both.
-static double next_real(const char **text, char ending) {
-  char *end;
-  double number = strtod(*text, &end);
-  if (end == *text || *end != ending) stop_with_usage();
-  *text = end + 1;
-  return number;
-}
-
-static double parse_real(const char *text) { return next_real(&text, '\0'); }
-
-static size_t count_items(const char *list) {
-  size_t count = 1;
-  for (; *list; list++) count += *list == ',';
-  return count;
-}
-
-// These replace the list that an earlier use of the option gave.
-static void parse_edges(const char *text, vocoder_F64List *edges) {
-  free(edges->data);
-  edges->size = count_items(text);
-  edges->data = allocate_or_stop(edges->size, sizeof *edges->data);
-  for (size_t at = 0; at < edges->size; at++) edges->data[at] = next_real(&text, at + 1 < edges->size ? ',' : '\0');
-}
-
-static void parse_places(const char *text, vocoder_PlaceList *places) {
-  free(places->data);
-  places->size = count_items(text);
-  places->data = allocate_or_stop(places->size, sizeof *places->data);
-  for (size_t at = 0; at < places->size; at++) {
-    places->data[at].low_hz = next_real(&text, ':');
-    places->data[at].high_hz = next_real(&text, at + 1 < places->size ? ',' : '\0');
-  }
-}
-
-static vocoder_Spacing parse_spacing(const char *name) {
-  if (!strcmp(name, "greenwood")) return vocoder_Spacing_greenwood;
-  if (!strcmp(name, "erb")) return vocoder_Spacing_erb;
-  if (!strcmp(name, "logarithmic")) return vocoder_Spacing_logarithmic;
-  if (!strcmp(name, "linear")) return vocoder_Spacing_linear;
-  stop_with_usage();
-}
-
-// The default frame size depends on the recording's sample rate, so this stands for it until then.
-enum { DEFAULT_FRAME_SIZE = -1 };
-
-static vocoder_Settings parse_options(int argc, char **argv) {
-  static const struct option options[] = {
-      {"spacing", required_argument, NULL, 'p'}, {"bands", required_argument, NULL, 'b'},
-      {"low", required_argument, NULL, 'l'},     {"high", required_argument, NULL, 'h'},
-      {"keep", required_argument, NULL, 'k'},    {"frame", required_argument, NULL, 'f'},
-      {"disable", required_argument, NULL, 'd'}, {"smear", required_argument, NULL, 'm'},
-      {"tones", no_argument, NULL, 't'},         {"seed", required_argument, NULL, 's'},
-      {"edges", required_argument, NULL, 'e'},   {"places", required_argument, NULL, 'a'},
-      {"shift", required_argument, NULL, 'i'},   {"pre-emphasis", required_argument, NULL, 'r'},
-      {0},
-  };
-  vocoder_Settings settings = {
-      .layout = {.low_hz = 100, .high_hz = 7000, .band_count = 16, .spacing = vocoder_Spacing_greenwood},
-      .frame_size = DEFAULT_FRAME_SIZE,
-      .keep = 8,
-      .disabled = {.data = allocate_or_stop(argc, sizeof(int64_t))},
-      .carrier = vocoder_Carrier_noise,
-  };
-
-  bool has_range_or_count = false;
-  for (int option; (option = getopt_long(argc, argv, "", options, NULL)) != -1;) {
-    if (option == 'b' || option == 'l' || option == 'h') has_range_or_count = true;
-    switch (option) {
-      case 'p': settings.layout.spacing = parse_spacing(optarg); break;
-      case 'b': settings.layout.band_count = parse_whole(optarg, INT64_MAX); break;
-      case 'l': settings.layout.low_hz = parse_real(optarg); break;
-      case 'h': settings.layout.high_hz = parse_real(optarg); break;
-      case 'e': parse_edges(optarg, &settings.layout.edges_hz); break;
-      case 'a': parse_places(optarg, &settings.placement.places); break;
-      case 'i': settings.placement.shift_mm = parse_real(optarg); break;
-      case 'r': settings.pre_emphasis = parse_real(optarg); break;
-      case 'k': settings.keep = parse_whole(optarg, INT64_MAX); break;
-      case 'f': settings.frame_size = parse_whole(optarg, INT64_MAX); break;
-      case 'd': settings.disabled.data[settings.disabled.size++] = parse_whole(optarg, INT64_MAX); break;
-      case 'm': settings.smear_db_per_band = (vocoder_F64OrNone){.is_some = true, .value = parse_real(optarg)}; break;
-      case 't': settings.carrier = vocoder_Carrier_tone; break;
-      case 's': settings.seed = parse_whole(optarg, UINT64_MAX); break;
-      default: stop_with_usage();
-    }
-  }
-
-  if (settings.layout.edges_hz.size > 0) {
-    if (has_range_or_count) stop_with_usage();
-    settings.layout = (vocoder_Layout){.spacing = settings.layout.spacing, .edges_hz = settings.layout.edges_hz};
-  }
-  return settings;
-}
 
 static _Noreturn void stop_refused(vocoder_Problem problem) {
   vocoder_Text text = vocoder_explain(&problem);
@@ -191,14 +67,12 @@ int main(int argc, char **argv) {
   signal(SIGXFSZ, SIG_IGN);
 
   vocoder_Settings settings = parse_options(argc, argv);
-  if (argc - optind != 3) stop_with_usage();
-  Paths paths = {.recording = argv[optind], .stimulus = argv[optind + 1], .table = argv[optind + 2]};
+  Paths paths = parse_paths(argc, argv);
   Failure failure;
   if (!check_files_differ(paths, &failure)) stop(failure);
 
   Sound recording = read_recording(paths.recording);
-  settings.layout.sample_rate_hz = recording.rate;
-  if (settings.frame_size == DEFAULT_FRAME_SIZE) settings.frame_size = lround(recording.rate * 0.008);
+  set_sample_rate(&settings, recording.rate);
 
   Table table = new_table(&settings, recording.size);
   Sound stimulus = {recording.rate, allocate_or_stop(recording.size, sizeof(float)), recording.size};
@@ -216,7 +90,5 @@ int main(int argc, char **argv) {
   free_table(&table);
   free(stimulus.samples);
   free(recording.samples);
-  free(settings.disabled.data);
-  free(settings.layout.edges_hz.data);
-  free(settings.placement.places.data);
+  free_settings(&settings);
 }
