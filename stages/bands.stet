@@ -29,11 +29,16 @@ pub data Layout {
 pub data Band { low_hz: F64, center_hz: F64, high_hz: F64 }
 
 // A range of frequencies, divided into equal steps along a scale.
-pub data Division { low_hz: F64, high_hz: F64, count: Int, spacing: Spacing }
+data Division { low_hz: F64, high_hz: F64, count: Int, spacing: Spacing }
 
 // Returns how many bands there are.
 pub fn Layout.count(self) -> Int {
   if @edges_hz.is_empty() { @band_count } else { @edges_hz.size - 1 }
+}
+
+// Returns where the lowest band begins and the highest ends.
+fn Layout.range(self) -> (F64, F64) {
+  (@edges_hz.first() else @low_hz, @edges_hz.last() else @high_hz)
 }
 
 pub fn Layout.check(self) fails Problem {
@@ -41,10 +46,10 @@ pub fn Layout.check(self) fails Problem {
 
   if not @edges_hz.is_empty() { @check_edges() }
 
-  whole = @division()
-  is_in_order = 0.0 < whole.low_hz < whole.high_hz < @sample_rate_hz / 2.0
+  (low_hz, high_hz) = @range()
+  is_in_order = 0.0 < low_hz < high_hz < @sample_rate_hz / 2.0
   if not (is_in_order and @sample_rate_hz.is_finite()) { fail :bad_frequency_range }
-  if whole.count < 1 { fail :bad_band_count }
+  if @count() < 1 { fail :bad_band_count }
 }
 
 fn Layout.check_edges(self) fails Problem {
@@ -53,31 +58,47 @@ fn Layout.check_edges(self) fails Problem {
     if not @edges_hz[at - 1] < @edges_hz[at] { fail :bad_edges }
   }
 
-  whole = @division()
-  if @low_hz != 0.0 and @low_hz != whole.low_hz { fail :contradicted_edges }
-  if @high_hz != 0.0 and @high_hz != whole.high_hz { fail :contradicted_edges }
-  if @band_count != 0 and @band_count != whole.count { fail :contradicted_edges }
+  (low_hz, high_hz) = @range()
+  if @low_hz != 0.0 and @low_hz != low_hz { fail :contradicted_edges }
+  if @high_hz != 0.0 and @high_hz != high_hz { fail :contradicted_edges }
+  if @band_count != 0 and @band_count != @count() { fail :contradicted_edges }
 }
 
 // Returns one band of a layout that has passed `check`. Band 0 is the lowest.
 pub fn Layout.band(self, index: Int) -> Band {
   require 0 <= index < @count()
 
-  if @edges_hz.is_empty() { return @division().band(index) }
-  @division().band_between(index, @edges_hz[index], @edges_hz[index + 1])
-}
-
-// Returns the range and the count, whether they were given or follow from the edges.
-fn Layout.division(self) -> Division {
-  Division {
-    low_hz: @edges_hz.first() else @low_hz,
-    high_hz: @edges_hz.last() else @high_hz,
-    count: @count(),
-    spacing: @spacing,
+  if not @edges_hz.is_empty() {
+    return with_center(index, @count(), @spacing, at => (@edges_hz[at], @edges_hz[at + 1]))
   }
+
+  Division { low_hz: @low_hz, high_hz: @high_hz, count: @band_count, spacing: @spacing }.step(index)
 }
 
-fn Division.band(self, index: Int) -> Band {
+// Finds the center for one of `count` bands or places whose edges were given. `edges_of` returns
+// the low and the high edge of any of them.
+//
+// The center is halfway between its own edges, so the others matter only to how it's rounded. Even
+// bands get their centers from their whole range, which rounds differently, and they have to give
+// exactly the same tones when they're given back as edges or as places. So one whose edges are
+// those of the even band at its index takes that band's center, whether or not the others are even.
+pub fn with_center(
+  index: Int,
+  count: Int,
+  spacing: Spacing,
+  edges_of: pure fn(Int) -> (F64, F64),
+) -> Band {
+  require 0 <= index < count
+
+  (low_hz, high_hz) = edges_of(index)
+  if_even = Division { low_hz: edges_of(0).0, high_hz: edges_of(count - 1).1, count, spacing }
+  even = if_even.step(index)
+  is_even = even.low_hz == low_hz and even.high_hz == high_hz
+  center_hz = if is_even { even.center_hz } else { hz_between(low_hz, high_hz, 0.5, spacing) }
+  Band { low_hz, center_hz, high_hz }
+}
+
+fn Division.step(self, index: Int) -> Band {
   require 0 <= index < @count
 
   Band {
@@ -87,23 +108,15 @@ fn Division.band(self, index: Int) -> Band {
   }
 }
 
-// Returns the band with these edges, to stand in place of the step at `index`.
-pub fn Division.band_between(self, index: Int, low_hz: F64, high_hz: F64) -> Band {
-  require 0 <= index < @count
-
-  // The two ways to find a center round differently. A step whose edges are given back keeps its
-  // own, so that its tone has exactly the same samples.
-  step = @band(index)
-  is_step = step.low_hz == low_hz and step.high_hz == high_hz
-  alone = Division { low_hz, high_hz, count: 1, spacing: @spacing }
-  Band { low_hz, center_hz: if is_step { step.center_hz } else { alone.hz_at(0.5) }, high_hz }
-}
-
 // Returns the frequency that's this many steps above low_hz.
 fn Division.hz_at(self, steps_up: F64) -> F64 {
-  fraction = steps_up / F64(@count)
-  offset = log_offset_hz(@spacing) else return @low_hz + (@high_hz - @low_hz) * fraction
-  (@low_hz + offset) * ((@high_hz + offset) / (@low_hz + offset)).pow(fraction) - offset
+  hz_between(@low_hz, @high_hz, steps_up / F64(@count), @spacing)
+}
+
+// Returns the frequency that's this fraction of the way from low_hz to high_hz, along a scale.
+fn hz_between(low_hz: F64, high_hz: F64, fraction: F64, spacing: Spacing) -> F64 {
+  offset = log_offset_hz(spacing) else return low_hz + (high_hz - low_hz) * fraction
+  (low_hz + offset) * ((high_hz + offset) / (low_hz + offset)).pow(fraction) - offset
 }
 
 // Distance along the cochlea goes with the logarithm of frequency plus this.

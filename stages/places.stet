@@ -1,6 +1,6 @@
 // Says where each channel plays, which needn't be the band that feeds it.
 
-import ./bands { Band, Division, Layout, greenwood_offset_hz }
+import ./bands { Band, Layout, greenwood_offset_hz }
 
 // The frequencies that one channel plays between.
 pub data Place { low_hz: F64, high_hz: F64 }
@@ -37,14 +37,12 @@ pub fn Placement.unshifted(self, layout: Layout, channel: Int) -> Band {
   require @fits(layout), 0 <= channel < layout.count()
 
   if @places.is_empty() { return layout.band(channel) }
-  whole = Division {
-    low_hz: @places[0].low_hz,
-    high_hz: @places[@places.size - 1].high_hz,
-    count: @places.size,
-    spacing: layout.spacing,
-  }
-
-  whole.band_between(channel, @places[channel].low_hz, @places[channel].high_hz)
+  bands.with_center(
+    channel,
+    @places.size,
+    layout.spacing,
+    at => (@places[at].low_hz, @places[at].high_hz),
+  )
 }
 
 // Moves a frequency along the cochlea, by Greenwood's map whatever the bands' spacing is.
