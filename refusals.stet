@@ -82,8 +82,8 @@ spec fn is_usable(layout: Layout, placement: Placement, channel: Int) -> Bool {
 
 // Whether this problem is really there in the sound that good arguments make.
 spec fn sound_has(reason: Problem, recording: [F32], settings: Settings) -> Bool {
-  filters = design_filters(settings.layout) catch _ { return false }
-  played = list_places(settings.layout, settings.placement) catch _ { return false }
+  filters = check_layout(settings.layout).filters catch _ { return false }
+  played = check_placement(settings.layout, settings.placement) catch _ { return false }
   framing = framing_for(recording.size, settings.frame_size) catch _ { return false }
   pre_emphasis = Emphasis.of(settings.pre_emphasis) else return false
   activity = analysis.analyze(recording, pre_emphasis, filters, framing, rules_of(settings))

@@ -12,7 +12,7 @@ import ./stages/bands
 import ./stages/carrier
 import ./stages/emphasis { Emphasis }
 import ./stages/envelope { FrameSize, Framing }
-import ./stages/filter { Filter }
+import ./stages/filter { Filter, Ring }
 import ./stages/level
 import ./stages/places
 import ./stages/selection
@@ -85,7 +85,7 @@ export fn vocode(
   // The envelopes that it chose by don't depend on the seed, the carrier or the rules.
   claim if succeeds {
     framing = Framing { sample_count: recording.size, frame_size: settings.frame_size }
-    filters = design_filters(settings.layout)
+    filters = check_layout(settings.layout).filters
     measured = analysis.measure_bands(recording, settings.pre_emphasis, filters, framing)
     analysis.has_envelopes(activity, framing.count(), measured)
   }
@@ -94,7 +94,7 @@ export fn vocode(
   // placement.
   claim if succeeds {
     framing = Framing { sample_count: recording.size, frame_size: settings.frame_size }
-    filters = design_filters(settings.layout)
+    filters = check_layout(settings.layout).filters
     identical(
       activity,
       analysis.analyze(recording, settings.pre_emphasis, filters, framing, rules_of(settings)),
@@ -151,8 +151,8 @@ export fn vocode(
     }
   }
 
-  played = list_places(settings.layout, settings.placement)
-  filters = design_filters(settings.layout)
+  filters = check_layout(settings.layout).filters
+  played = check_placement(settings.layout, settings.placement)
   framing = framing_for(recording.size, settings.frame_size)
   rules = settings.rules()
   pre_emphasis = Emphasis.of(settings.pre_emphasis) else fail :bad_pre_emphasis
@@ -201,7 +201,7 @@ export fn list_bands(layout: Layout) -> List<Band> fails Problem {
     }
   }
 
-  List.filled_by(design_filters(layout).size, index => layout.band(index))
+  check_layout(layout).bands
 }
 
 // Returns the place where each channel plays, from the lowest to the highest. It refuses the same
@@ -252,34 +252,30 @@ export fn list_places(layout: Layout, placement: Placement) -> List<Band> fails 
     layout_has(reason, layout)
   }
 
-  count = design_filters(layout).size
-  if not placement.fits(layout) { fail :wrong_place_count }
-  if not placement.shift_mm.is_finite() { fail :bad_shift }
-
-  // Each place is tested before and after the shift together, so that the lowest fault is named.
-  var listed = List<Band>()
-  for channel in 0..count {
-    (before, after) = (placement.unshifted(layout, channel), placement.place(layout, channel))
-    if Filter.design(before, layout.sample_rate_hz) is none { fail :unusable_place(channel) }
-    if Filter.design(after, layout.sample_rate_hz) is none { fail :unusable_place(channel) }
-    listed.push(after)
-  }
-
-  given = placement.places
-  for channel in 1..given.size {
-    if given[channel].low_hz < given[channel - 1].high_hz { fail :place_out_of_order(channel) }
-  }
-
-  listed
+  // A fault in the bands is named before one in the places.
+  _ = check_layout(layout)
+  check_placement(layout, placement).map(checked => checked.place)
 }
 
 // Describes a problem in English.
 export fn explain(refusal: Problem) -> Text { "{refusal}" }
 
-fn design_filters(layout: Layout) -> List<Filter> fails Problem {
-  claim if succeeds { result.size == layout.count() >= 1 }
+// It takes designing a filter to tell whether a band or a place is usable. So each check keeps what
+// vocode needs of that design, and nothing is designed again.
+data CheckedLayout { bands: List<Band>, filters: List<Filter> }
+data CheckedPlace { place: Band, ring: Ring }
+
+fn check_layout(layout: Layout) -> CheckedLayout fails Problem {
   claim if succeeds {
-    every index, made in result {
+    result.bands.size == layout.count() >= 1 and result.filters.size == layout.count()
+  }
+
+  claim if succeeds {
+    every index, band in result.bands { identical(band, layout.band(index)) }
+  }
+
+  claim if succeeds {
+    every index, made in result.filters {
       Filter.design(layout.band(index), layout.sample_rate_hz) is some(wanted)
         and identical(made, wanted)
     }
@@ -291,15 +287,64 @@ fn design_filters(layout: Layout) -> List<Filter> fails Problem {
   }
 
   layout.check()
+  prove not layout_has(:bad_frequency_range, layout) and not layout_has(:bad_band_count, layout)
+  prove not layout_has(:bad_edges, layout) and not layout_has(:contradicted_edges, layout)
 
-  // The list grows as it goes, so that an absurd band_count is refused before it uses any memory.
-  var filters = List<Filter>()
+  // The lists grow as they go, so that an absurd band_count is refused before it uses any memory.
+  var listed = List<Band>(), filters = List<Filter>()
   for index in 0..layout.count() {
     band = layout.band(index)
     filters.push(Filter.design(band, layout.sample_rate_hz) else fail :unusable_band(index))
+    listed.push(band)
   }
 
-  filters
+  CheckedLayout { bands: listed, filters }
+}
+
+// Returns each channel's final place. Check the layout first.
+fn check_placement(layout: Layout, placement: Placement) -> List<CheckedPlace> fails Problem {
+  proved require layout.count() >= 1
+
+  claim if succeeds {
+    result.size == layout.count() and every channel, checked in result {
+      identical(checked.place, placement.place(layout, channel))
+        and has_its_ring(checked, layout.sample_rate_hz)
+    }
+  }
+
+  claim if succeeds and placement.shift_mm == 0.0 {
+    every channel in 1..result.size {
+      result[channel - 1].place.high_hz <= result[channel].place.low_hz
+    }
+  }
+
+  claim if fails reason { placement_has(reason, layout, placement) }
+  claim if succeeds {
+    every reason: Problem { not placement_has(reason, layout, placement) }
+  }
+
+  if not placement.fits(layout) { fail :wrong_place_count }
+  if not placement.shift_mm.is_finite() { fail :bad_shift }
+
+  // Each place is tested before and after the shift together, so that the lowest fault is named.
+  var played = List<CheckedPlace>()
+  for channel in 0..layout.count() {
+    (before, after) = (placement.unshifted(layout, channel), placement.place(layout, channel))
+    if Filter.design(before, layout.sample_rate_hz) is none { fail :unusable_place(channel) }
+    filter = Filter.design(after, layout.sample_rate_hz) else fail :unusable_place(channel)
+    played.push(CheckedPlace { place: after, ring: filter.ring })
+  }
+
+  given = placement.places
+  for channel in 1..given.size {
+    if given[channel].low_hz < given[channel - 1].high_hz { fail :place_out_of_order(channel) }
+  }
+
+  played
+}
+
+spec fn has_its_ring(checked: CheckedPlace, sample_rate_hz: F64) -> Bool {
+  Filter.design(checked.place, sample_rate_hz) is some(filter) and checked.ring == filter.ring
 }
 
 fn framing_for(sample_count: Int, frame_size: Int) -> Framing fails Problem {
@@ -329,15 +374,12 @@ spec fn rules_of(settings: Settings) -> Rules {
 // Adds up each channel's carrier, made for the place where it's played and shaped by its drive.
 fn synthesize(
   activity: [Channel],
-  played: [Band],
+  played: [CheckedPlace],
   framing: Framing,
   settings: Settings,
 ) -> List<F64> {
-  require every place in played {
-    Filter.design(place, settings.layout.sample_rate_hz) is not none
-  }
-
   require activity.size == framing.count() * played.size
+  proved require every checked in played { has_its_ring(checked, settings.layout.sample_rate_hz) }
   proved require analysis.follows_rules(activity, framing.count(), played.size, rules_of(settings))
 
   claim result.size == framing.sample_count
@@ -347,7 +389,11 @@ fn synthesize(
   }
 
   spec carriers = hearing.carriers(
-    played, settings.layout.sample_rate_hz, settings.carrier, settings.seed, framing.sample_count,
+    played.map(checked => checked.place),
+    settings.layout.sample_rate_hz,
+    settings.carrier,
+    settings.seed,
+    framing.sample_count,
   )
   claim every at, sample in result {
     identical(
@@ -359,7 +405,7 @@ fn synthesize(
   size = framing.sample_count
   sample_rate_hz = settings.layout.sample_rate_hz
   var mix = List.filled(size, 0.0)
-  for band, place in played {
+  for band, checked in played {
     // The mix holds the bands below this one, and nothing else.
     invariant every at, sample in mix {
       identical(sample, hearing.heard(carriers, activity, rules_of(settings), framing, at, band))
@@ -372,8 +418,7 @@ fn synthesize(
 
     // Each band has a generator of its own, so its carrier is the same whatever the others do.
     rng = random.stream(settings.seed, band)
-    filter = Filter.design(place, sample_rate_hz) else panic("a listed place has a filter")
-    source = carrier.make(settings.carrier, place, sample_rate_hz, filter.ring, size, rng)
+    source = carrier.make(settings.carrier, checked.place, sample_rate_hz, checked.ring, size, rng)
     drives = List.filled_by(framing.count(), frame => activity[frame * played.size + band].drive)
 
     // add_shaped passes over the frames with no drive, and a band that can't be heard has none.
