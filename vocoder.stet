@@ -129,7 +129,7 @@ export fn vocode(
     count = settings.layout.count()
     every at, sample in stimulus {
       first = at / settings.frame_size * count
-      sample == 0.0 or any band in 0..count { activity[first + band].drive != 0.0 }
+      sample == 0.0 or any channel in 0..count { activity[first + channel].drive != 0.0 }
     }
   }
 
@@ -385,7 +385,7 @@ fn synthesize(
   claim result.size == framing.sample_count
   claim every at, sample in result {
     first = at / framing.frame_size * played.size
-    sample == 0.0 or any band in 0..played.size { activity[first + band].drive != 0.0 }
+    sample == 0.0 or any channel in 0..played.size { activity[first + channel].drive != 0.0 }
   }
 
   spec carriers = hearing.carriers(
@@ -405,30 +405,30 @@ fn synthesize(
   size = framing.sample_count
   sample_rate_hz = settings.layout.sample_rate_hz
   var mix = List.filled(size, 0.0)
-  for band, checked in played {
-    // The mix holds the bands below this one, and nothing else.
+  for channel, checked in played {
+    // The mix holds the channels below this one, and nothing else.
     invariant every at, sample in mix {
-      identical(sample, hearing.heard(carriers, activity, rules_of(settings), framing, at, band))
+      identical(sample, hearing.heard(carriers, activity, rules_of(settings), framing, at, channel))
     }
 
     invariant every at, sample in mix {
       first = at / framing.frame_size * played.size
-      sample == 0.0 or any lower in 0..band { activity[first + lower].drive != 0.0 }
+      sample == 0.0 or any lower in 0..channel { activity[first + lower].drive != 0.0 }
     }
 
-    // Each band has a generator of its own, so its carrier is the same whatever the others do.
-    rng = random.stream(settings.seed, band)
+    // Each channel has a generator of its own, so its carrier is the same whatever the others do.
+    rng = random.stream(settings.seed, channel)
     source = carrier.make(settings.carrier, checked.place, sample_rate_hz, checked.ring, size, rng)
-    drives = List.filled_by(framing.count(), frame => activity[frame * played.size + band].drive)
+    drives = List.filled_by(framing.count(), frame => activity[frame * played.size + channel].drive)
 
-    // add_shaped passes over the frames with no drive, and a band that can't be heard has none.
-    prove identical(source, carriers[band])
-    spec channels = hearing.channels_of(activity, played.size, framing, band)
-    prove identical(drives, channels.map(channel => channel.drive))
-    prove every frame, channel in channels {
-      hearing.may_be_heard(channel, band, rules_of(settings)) or channel.drive == 0.0
+    // add_shaped passes over the frames with no drive, and a channel that can't be heard has none.
+    prove identical(source, carriers[channel])
+    spec frames = hearing.channels_of(activity, played.size, framing, channel)
+    prove identical(drives, frames.map(state => state.drive))
+    prove every frame, state in frames {
+      hearing.may_be_heard(state, channel, rules_of(settings)) or state.drive == 0.0
     } by {
-      prove identical(channel, activity[frame * played.size..(frame + 1) * played.size][band])
+      prove identical(state, activity[frame * played.size..(frame + 1) * played.size][channel])
     }
 
     envelope.add_shaped(edit mix, source, drives, framing)

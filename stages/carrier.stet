@@ -1,4 +1,4 @@
-// Makes the steady sound that a channel's drive shapes. Here a band is the place where it plays.
+// Makes the steady sound that a channel's drive shapes.
 
 import math { pi, tau }
 import random
@@ -12,10 +12,10 @@ pub type Carrier =
   // A sine at the center of the channel's place, whose starting phase comes from the seed.
   | tone
 
-// Returns one band's carrier. `ring` is how long that band's filter rings for.
+// Returns the carrier for a place. `ring` is how long a filter of that place would ring for.
 pub fn make(
   kind: Carrier,
-  band: Band,
+  place: Band,
   sample_rate_hz: F64,
   ring: Ring,
   size: Size,
@@ -25,18 +25,18 @@ pub fn make(
 
   var rng = copy start
   match kind {
-    :noise => noise(band, sample_rate_hz, ring, size, edit rng)
-    :tone => tone(band.center_hz / sample_rate_hz, size, edit rng)
+    :noise => noise(place, sample_rate_hz, ring, size, edit rng)
+    :tone => tone(place.center_hz / sample_rate_hz, size, edit rng)
   }
 }
 
-// Returns noise that's flat between the band's edges and ends at them, with an RMS level of 1 over
+// Returns noise that's flat between the place's edges and ends at them, with an RMS level of 1 over
 // its own length, however short that is.
 //
-// It's made in blocks, each from a random spectrum that's empty outside the band. A block overlaps
+// It's made in blocks, each from a random spectrum that's empty outside the place. A block overlaps
 // half of the next, and their sine windows keep the power steady.
 pub fn noise(
-  band: Band,
+  place: Band,
   sample_rate_hz: F64,
   ring: Ring,
   size: Size,
@@ -45,12 +45,12 @@ pub fn noise(
   claim result.size == size
 
   var samples = List.filled(size, 0.0)
-  block_size = block_size_for(band, sample_rate_hz, ring, size)
+  block_size = block_size_for(place, sample_rate_hz, ring, size)
   half = block_size / 2
   window = fourier.arc(pi / F64(block_size), block_size).map(point => point.im)
   for start in 0..size by block_size {
     // The real and imaginary parts are unrelated noises, so each waveform gives two blocks.
-    spectrum = random_spectrum(band, sample_rate_hz, block_size, edit rng)
+    spectrum = random_spectrum(place, sample_rate_hz, block_size, edit rng)
     for at, point in fourier.waveform(spectrum) {
       // The very first block has none to take over from, so it doesn't fade in.
       weight = if start + at < half { 1.0 } else { window[at] }
@@ -64,11 +64,11 @@ pub fn noise(
   samples
 }
 
-// Returns a power of two. The window spills about half a bin's power over the band's edges, so a
-// band of 100 Hz or more gets 800 bins, and a narrower one gets bins as fine as that. A short noise
-// needs no block that's longer than itself, but the filter's ring gives any band at least 10 bins.
-fn block_size_for(band: Band, sample_rate_hz: F64, ring: Ring, size: Size) -> Size {
-  bin_hz = max(band.high_hz - band.low_hz, 100.0) / 800.0
+// Returns a power of two. The window spills about half a bin's power over the place's edges, so a
+// place of 100 Hz or more gets 800 bins, and a narrower one gets bins as fine as that. A short
+// noise needs no block longer than itself, but the filter's ring gives any place at least 10 bins.
+fn block_size_for(place: Band, sample_rate_hz: F64, ring: Ring, size: Size) -> Size {
+  bin_hz = max(place.high_hz - place.low_hz, 100.0) / 800.0
   var block_size = 2
   while block_size < ring or (block_size < size and sample_rate_hz / F64(block_size) > bin_hz) {
     block_size *= 2
@@ -77,18 +77,18 @@ fn block_size_for(band: Band, sample_rate_hz: F64, ring: Ring, size: Size) -> Si
   block_size
 }
 
-// Returns white noise's spectrum with only the band left in. The upper half of the bins has the
+// Returns white noise's spectrum with only the place left in. The upper half of the bins has the
 // negative frequencies.
 fn random_spectrum(
-  band: Band,
+  place: Band,
   sample_rate_hz: F64,
   bin_count: Size,
   edit rng: random.Rng,
 ) -> List<Complex> {
   claim result.size == bin_count
 
-  low = band.low_hz / sample_rate_hz * F64(bin_count)
-  high = band.high_hz / sample_rate_hz * F64(bin_count)
+  low = place.low_hz / sample_rate_hz * F64(bin_count)
+  high = place.high_hz / sample_rate_hz * F64(bin_count)
   var bins = List.filled(bin_count, Complex { re: 0.0, im: 0.0 })
   for at, edit bin in bins {
     // Neighbors share the power of the bin that their edge runs through, so they leave no gap.
