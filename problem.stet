@@ -1,4 +1,5 @@
-// Why a call was refused.
+// Why a call was refused. C numbers these cases in this order, and programs may have logged the
+// numbers. So the order mustn't change, and a new case goes last.
 pub type Problem =
   // The frequencies don't satisfy 0 < low_hz < high_hz < sample_rate_hz / 2. With edges, those are
   // the first and the last.
