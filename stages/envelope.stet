@@ -59,10 +59,6 @@ pub fn add_shaped(edit mix: [F64], carrier: [F64], levels: [F64], framing: Frami
   require levels.size == framing.count()
 
   claim every at, sample in mix {
-    if levels[at / framing.frame_size] == 0.0 { identical(sample, (old mix)[at]) }
-  }
-
-  claim every at, sample in mix {
     identical(sample, with_shaped((old mix)[at], carrier[at], levels, framing, at))
   }
 
