@@ -79,6 +79,9 @@ the same time. Bad numbers and wrong buffer sizes are refused. But overlapping b
 carrier that isn't one of the header's, or a lack of memory aborts the process, unless the call is
 inside `vocoder_TRY`.
 
+To compare two calls' activity, compare its fields. Its padding bytes differ between equal calls, so `memcmp`
+or a hash of the buffer would see a difference.
+
 With 22 noise bands at 48 kHz, a 3 s sentence took 0.14 s on one core, and ten minutes took 20 s and
 600 MB.
 
@@ -156,11 +159,23 @@ each channel's final place without a recording. Free its list with `vocoder_drop
 ## Preparing a study
 - **Filter out hum and rumble first.** Apart from the offset, the level is the whole recording's, with
   its pauses and whatever lies outside the bands. So hum and rumble count, and make the stimulus louder.
+- **Take out an offset before you pad or join recordings.** The offset is one number for the whole recording,
+  so a change in it counts as sound. Zeros around quiet speech with an offset of 3% of full scale raised its
+  level by 10.5 dB.
+- **Cut gated speech at a whole frame.** A short last frame has a short fade, and one of a single sample has
+  none, so the stimulus may end with a click. Over 50 seeds, with frames of 128, the last sample reached
+  0.0013 for a recording of 4,480 samples, and 0.16 for one of 4,481.
 - **Leave some headroom.** Only the samples are checked for clipping, and a converter's output can peak
   between them. One stimulus whose samples peaked at 0.996 reached 1.009. Keeping the report's peak
   under 0.7 leaves 3 dB.
+- **Don't take a drive for what was heard.** A channel that's only kept briefly plays below its drive, because
+  of its fades. It lost about 4 dB for white noise with 1 of 16 linear bands kept.
+- **Don't rely on the choice where it's close.** Rounding can decide it in a pause, so leave the pauses out
+  when you count how often a channel is kept. Two bands may take turns at a steady tone on their edge.
 - **Measure the holes that you rely on.** A hole is shallowest at its edges, and next to a much stronger
   channel, whose moving envelope spreads some sound into it. The same goes for a gap between places.
+  Short frames make holes shallower. With frames of 128, 32 and 16 samples, band 7's in the sample speech was
+  5.9, 2.7 and 1.7 dB deep, in a separate measurement from the one below.
 
 These are the depths that were measured, in decibels, with one band disabled. They compare the power in
 that band with and without it, before the gain. The settings were 16 kHz, 16 Greenwood bands from 100 to
@@ -187,7 +202,8 @@ that band with and without it, before the gain. The settings were 16 kHz, 16 Gre
 
 ## The caller's files
 The recording may be a file or a pipe. It's refused if it's shorter than its header says, or may hold more
-sound than its header counts, as two joined recordings do.
+sound than its header counts, as two joined recordings do. The caller doesn't check a header's bytes per
+sample, so it misreads a file that says it holds 16 bits in 4 bytes.
 
 Only zeros, ID3 tags and chunks may follow its samples, in any order. A version 1 tag begins with `TAG` and
 covers 128 bytes, and a version 2 tag covers what it declares, with any footer. A chunk, such as `LIST` or
