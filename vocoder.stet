@@ -287,6 +287,8 @@ fn check_layout(layout: Layout) -> CheckedLayout fails Problem {
   }
 
   layout.check()
+
+  // That rules out every fault but an unusable band. Saying so spares the prover a long search.
   prove not layout_has(:bad_frequency_range, layout) and not layout_has(:bad_band_count, layout)
   prove not layout_has(:bad_edges, layout) and not layout_has(:contradicted_edges, layout)
 
