@@ -87,7 +87,8 @@ With 22 noise bands at 48 kHz, a 3 s sentence took 0.14 s on one core, and ten m
 
 ## How the sound is made
 The recording's *offset*, which is the mean of all its samples, is left out first. Its *level* is its RMS
-about that mean. So a recording whose samples are all equal is a silent one. The sound is then made in these steps.
+about that mean. So a recording whose samples are all equal is a silent one. The sound is then made in
+these steps.
 
 1. **Bands** run between the given edges, or are equally wide on the Greenwood, ERB, logarithmic or linear
    scale. A band's or a place's center is halfway on that scale. Each band is a Butterworth band-pass from
@@ -295,7 +296,6 @@ These are only tested too:
   smallest float. The report's level and peak are right.
 - A recording with sound is refused if no channel can play. The peak in a refusal for clipping is never
   infinite or NaN, and rounding can only spoil a level under 1e-38.
-- A call with several faults is refused for them in a fixed order.
 - Even bands give exactly the same samples when they're given back as edges or as places.
 - A pre-emphasis of 0 gives the sample speech the activity and the samples that the library gave before it
   had one.
